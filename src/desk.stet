@@ -1,0 +1,71 @@
+// The desk: its tracks and buses, and the routes between them.
+import idmap { Id, NamedIdMap }
+import unicode
+import ./level { Level }
+
+pub table Kind | is_bus: Bool | is_output: Bool {
+  track        | false        | false
+  group        | true         | false
+  aux          | true         | true
+  main         | true         | true
+}
+
+// A track or a bus.
+pub data Strip {
+  name: Text,
+  kind: Kind,
+  fader: Level = level.unity,
+  is_muted: Bool = false,
+  // Counts up as strips are added. It keeps their order, which an IdMap loses at a removal.
+  number: Int,
+}
+
+pub type StripId = Id<Strip>
+
+pub type Refusal = name_taken(Text)
+
+// Strips are keyed by `unicode.name_key`, so that case doesn't matter in a name.
+pub type Desk {
+  pub readonly strips: NamedIdMap<Text, Strip> = NamedIdMap.new(),
+  strips_added: Int = 0,
+}
+
+pub fn Desk.new() -> Desk { Desk {} }
+
+pub fn Desk.find(self, name: Str) -> StripId? {
+  claim if result is some(id) { @strips.has(id) }
+
+  @strips.find(unicode.name_key(name))
+}
+
+pub fn Desk.name_of(self, id: StripId) -> Str { @strips.at(id).name }
+
+// Returns the ids in the order that their strips were added.
+pub fn Desk.in_order(self, take ids: List<StripId>) -> List<StripId> {
+  ids.sort_by_int(id => @strips.at(id).number)
+  ids
+}
+
+pub fn Desk.ids(self) -> List<StripId> { @in_order(@strips.by_id.ids()) }
+
+// Adds a strip for each name, unmuted and with its fader at 0 dB, or else adds none of them.
+pub fn Desk.add(edit self, kind: Kind, names: [Text]) {
+  claim if fails { identical(self, old self) }
+
+  var keys = Set<Text>()
+  for name in names {
+    if @find(name) is not none or not keys.add(unicode.name_key(name)) {
+      fail Refusal.name_taken(name)
+    }
+  }
+
+  for name in names {
+    strip = Strip { name, kind, number: @strips_added }
+    _ = @strips.add(unicode.name_key(name), strip) else panic("the name was free")
+    @strips_added += 1
+  }
+}
+
+pub fn Desk.set_fader(edit self, id: StripId, fader: Level) { @strips.at(id).fader = fader }
+
+pub fn Desk.set_muted(edit self, id: StripId, is_muted: Bool) { @strips.at(id).is_muted = is_muted }
