@@ -1,7 +1,8 @@
 // The desk: its tracks and buses, and the routes between them.
-import idmap { Id, NamedIdMap }
+import idmap { Id, ManyToMany, NamedIdMap }
 import unicode
 import ./level { Level }
+import ./routing { Route, Routes }
 
 pub table Kind | is_bus: Bool | is_output: Bool {
   track        | false        | false
@@ -22,13 +23,16 @@ pub data Strip {
 
 pub type StripId = Id<Strip>
 
-pub type Refusal = name_taken(Text)
+pub type Refusal = name_taken(Text) | not_a_bus(StripId) | not_routed(from: StripId, to: StripId)
 
 // Strips are keyed by `unicode.name_key`, so that case doesn't matter in a name.
 pub type Desk {
   pub readonly strips: NamedIdMap<Text, Strip> = NamedIdMap.new(),
+  pub readonly routes: Routes = ManyToMany.new(),
   strips_added: Int = 0,
 }
+  claim routing.has_no_loop(@routes)
+  claim @routes.joins(@strips.by_id, @strips.by_id)
 
 pub fn Desk.new() -> Desk { Desk {} }
 
@@ -69,3 +73,40 @@ pub fn Desk.add(edit self, kind: Kind, names: [Text]) {
 pub fn Desk.set_fader(edit self, id: StripId, fader: Level) { @strips.at(id).fader = fader }
 
 pub fn Desk.set_muted(edit self, id: StripId, is_muted: Bool) { @strips.at(id).is_muted = is_muted }
+
+// Returns the buses that this strip is routed to.
+pub fn Desk.buses_of(self, id: StripId) -> List<StripId> { @in_order(@routes.rights_of(id)) }
+
+// Routes `source` to all of the buses, or to none. A route that's there already keeps its settings.
+pub fn Desk.connect(edit self, source: StripId, buses: [StripId]) {
+  require @strips.has(source), buses.all(bus => @strips.has(bus))
+  claim if fails { identical(self, old self) }
+  claim if succeeds { routing.adds_only(old @routes, @routes, source, buses) }
+  claim identical(@strips, old @strips)
+
+  for bus in buses {
+    if not @strips.at(bus).kind.is_bus { fail Refusal.not_a_bus(bus) }
+  }
+
+  routing.connect(edit @routes, source, buses)
+}
+
+// Sets the level and the tap of a route, and adds the route if it's new.
+pub fn Desk.send(edit self, source: StripId, bus: StripId, route: Route) {
+  require @strips.has(source), @strips.has(bus)
+  claim if fails { identical(self, old self) } else { @routes.get(source, bus) == route }
+
+  @connect(source, [bus])
+  @routes.at(source, bus) = route
+}
+
+// Removes the routes from `source` to all of the buses, or to none.
+pub fn Desk.disconnect(edit self, source: StripId, buses: [StripId]) {
+  claim if fails { identical(self, old self) }
+
+  for bus in buses {
+    if not @routes.has(source, bus) { fail Refusal.not_routed(source, bus) }
+  }
+
+  for bus in buses { _ = @routes.remove(source, bus) }
+}

@@ -1,0 +1,172 @@
+// The routing matrix, and the search that keeps loops out of it.
+import idmap { ManyToMany }
+import ./desk { Strip, StripId }
+import ./level { Level }
+
+// Whether a route takes its signal before or after its source's fader.
+pub type Tap = pre | post
+
+pub data Route { level: Level, tap: Tap }
+
+// An ordinary assignment to a bus. Any other route is a send.
+pub const plain: Route = Route { level: level.unity, tap: :post }
+
+// Links a source, on the left, to each bus that it feeds.
+pub type Routes = ManyToMany<Strip, Strip, Route>
+
+// True if each strip in the list is routed to the next.
+pub spec fn is_chain(routes: Routes, chain: [StripId]) -> Bool {
+  every i in 1..chain.size { routes.has(chain[i - 1], chain[i]) }
+}
+
+pub spec fn leads(routes: Routes, chain: [StripId], from: StripId, to: StripId) -> Bool {
+  chain.size >= 1 and chain[0] == from and chain[chain.size - 1] == to and is_chain(routes, chain)
+}
+
+pub spec fn is_loop(routes: Routes, chain: [StripId]) -> Bool {
+  chain.size >= 2 and leads(routes, chain, chain[0], chain[0])
+}
+
+pub spec fn has_no_loop(routes: Routes) -> Bool {
+  every chain: List<StripId> { not is_loop(routes, chain) }
+}
+
+// Maps each strip that leads to some end to the next strip on its way. The end maps to itself.
+pub type Upstream = Map<StripId, StripId>
+
+pub spec fn has_every_feeder(routes: Routes, found: Upstream) -> Bool {
+  every from: StripId {
+    every to: StripId {
+      if routes.has(from, to) and found.has(to) { found.has(from) }
+    }
+  }
+}
+
+pub spec fn follows_routes(routes: Routes, found: Upstream, end: StripId) -> Bool {
+  every id, next in found { id == end or (routes.has(id, next) and found.has(next)) }
+}
+
+// Finds all that leads to `end`. Levels and mutes don't count, since they can be changed later.
+pub fn upstream(routes: Routes, end: StripId) -> Upstream {
+  claim result.has(end) and has_every_feeder(routes, result) and follows_routes(routes, result, end)
+
+  var found = Upstream(), waiting: List<StripId> = [end]
+  found[end] = end
+  while not waiting.is_empty() {
+    invariant found.has(end) and follows_routes(routes, found, end)
+    invariant every id in waiting { found.has(id) }
+    invariant every from: StripId {
+      every to: StripId {
+        if routes.has(from, to) and found.has(to) { found.has(from) or waiting.has(to) }
+      }
+    }
+
+    bus = waiting.pop() else panic("the list isn't empty")
+    feeders = routes.lefts_of(bus)
+    for at, feeder in feeders {
+      invariant found.has(end) and found.has(bus) and follows_routes(routes, found, end)
+      invariant every id in waiting { found.has(id) }
+      invariant every id in feeders[..at] { found.has(id) }
+      invariant every from: StripId {
+        every to: StripId {
+          if routes.has(from, to) and found.has(to) {
+            found.has(from) or waiting.has(to) or to == bus
+          }
+        }
+      }
+
+      if not found.has(feeder) {
+        found[feeder] = bus
+        waiting.push(feeder)
+      }
+    }
+  }
+
+  found
+}
+
+// Returns the strips on the way from `start` to `end`, including both.
+fn way_down(routes: Routes, found: Upstream, start: StripId, end: StripId) -> List<StripId> {
+  proved require found.has(start) and follows_routes(routes, found, end)
+  claim leads(routes, result, start, end)
+
+  var chain: List<StripId> = [start], at = start
+  while at != end {
+    invariant found.has(at) and leads(routes, chain, start, at)
+
+    at = found.get(at) else panic("each strip leads to another that was found")
+    chain.push(at)
+  }
+
+  chain
+}
+
+// The routes that already lead from a bus to the source that was to feed it.
+pub data Feedback { chain: List<StripId> }
+
+// Gives `source` a plain route to each of `buses` that it doesn't feed yet, or else to none of
+// them.
+pub fn connect(edit routes: Routes, source: StripId, buses: [StripId]) {
+  proved require has_no_loop(routes)
+  claim has_no_loop(routes)
+  claim if fails { identical(routes, old routes) }
+  claim if fails Feedback(loop_back) {
+    any bus in buses { leads(routes, loop_back.chain, bus, source) }
+  }
+
+  claim if succeeds { adds_only(old routes, routes, source, buses) }
+
+  found = upstream(routes, source)
+  if buses.first_where(bus => found.has(bus)) is some(bus) {
+    fail Feedback { chain: way_down(routes, found, bus, source) }
+  }
+
+  for at, bus in buses {
+    invariant adds_only(old routes, routes, source, buses[..at])
+
+    _ = routes.add(source, bus, plain)
+  }
+
+  prove every chain: List<StripId> { not is_loop(routes, chain) } by {
+    no_new_loop(old routes, routes, found, chain)
+  }
+}
+
+// True if `now` has the routes of `was`, unchanged, and otherwise just those from `source` to
+// `buses`.
+pub spec fn adds_only(was: Routes, now: Routes, source: StripId, buses: [StripId]) -> Bool {
+  now.keeps_values_of(was) and every from: StripId {
+    every to: StripId {
+      now.has(from, to) == (was.has(from, to) or (from == source and buses.has(to)))
+    }
+  }
+}
+
+// Each new route leaves the strips that were found, and no route enters them. So a signal that has
+// taken a new route can't get back.
+proof fn no_new_loop(was: Routes, now: Routes, found: Upstream, chain: [StripId]) {
+  require has_no_loop(was), has_every_feeder(now, found)
+  require every from: StripId {
+    every to: StripId {
+      if now.has(from, to) { was.has(from, to) or (found.has(from) and not found.has(to)) }
+    }
+  }
+
+  claim not is_loop(now, chain)
+
+  if is_loop(now, chain) {
+    prove every i in 0..chain.size { found.has(chain[i]) == found.has(chain[0]) } by {
+      stays_out(now, found, chain, 0, i)
+      stays_out(now, found, chain, i, chain.size - 1)
+    }
+
+    prove is_loop(was, chain)
+  }
+}
+
+proof fn stays_out(routes: Routes, found: Upstream, chain: [StripId], i: Int, j: Int) {
+  require is_chain(routes, chain), has_every_feeder(routes, found), 0 <= i <= j < chain.size
+  claim found.has(chain[i]) or not found.has(chain[j])
+
+  if i < j { stays_out(routes, found, chain, i, j - 1) }
+}
