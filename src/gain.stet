@@ -1,0 +1,92 @@
+// The gain along one path. Throughout, a gain of none is silence.
+import ./desk { Desk, Strip, StripId }
+import ./level { Db, Level }
+import ./routing { Route }
+
+// Returns the gain from a strip's input to just after its fader.
+pub fn after_fader(strip: Strip) -> Db? {
+  if strip.is_muted { return none }
+  :db(fader) = strip.fader else return none
+  fader
+}
+
+// Returns the gain from a strip's input to the input of the bus that this route of its feeds.
+pub fn through_route(source: Strip, route: Route) -> Db? {
+  :db(send) = route.level else return none
+  match route.tap {
+    :pre => if source.is_muted { none } else { send }
+    :post => (try after_fader(source)) + send
+  }
+}
+
+// Returns the gain from the input of the path's first strip to just after the fader of its last.
+pub fn along(desk: Desk, path: [StripId]) -> Db? {
+  require path.size >= 1
+  claim (result is none) == any at in 0..path.size { is_cut(desk, path, at) }
+  claim if result is some(gain) {
+    gain.units == range_list(0, path.size).sum(at => hundredths_added(desk, path, at))
+  }
+
+  // Nothing is heard through a mute, even by a pre-fader send, or through a send at minus infinity.
+  claim if result is not none {
+    every id in path { desk.strips.get(id) is some(strip) and not strip.is_muted }
+      and every at in 1..path.size {
+        desk.routes.get(path[at - 1], path[at]) is some(route) and route.level is not :off
+      }
+  }
+
+  var total: Db = 0
+  for at, id in path {
+    invariant every done in 0..at { not is_cut(desk, path, done) }
+    invariant total.units == range_list(0, at).sum(done => hundredths_added(desk, path, done))
+
+    strip = desk.strips.at(id)
+    total += try if at + 1 < path.size {
+      through_route(strip, desk.routes.at(id, path[at + 1]))
+    } else {
+      after_fader(strip)
+    }
+  }
+
+  total
+}
+
+// The route by which the path leaves this position. The last strip is heard after its fader.
+spec fn way_out(desk: Desk, path: [StripId], at: Int) -> Route? {
+  if 0 <= at < path.size - 1 { desk.routes.get(path[at], path[at + 1]) } else { routing.plain }
+}
+
+spec fn is_cut(desk: Desk, path: [StripId], at: Int) -> Bool {
+  id = path.get(at) else return true
+  strip = desk.strips.get(id) else return true
+  route = way_out(desk, path, at) else return true
+  strip.is_muted or route.level is :off or (route.tap is :post and strip.fader is :off)
+}
+
+spec fn hundredths(setting: Level) -> Int {
+  if setting is :db(db) { db.units } else { 0 }
+}
+
+spec fn hundredths_added(desk: Desk, path: [StripId], at: Int) -> Int {
+  id = path.get(at) else return 0
+  strip = desk.strips.get(id) else return 0
+  route = way_out(desk, path, at) else return 0
+  hundredths(route.level) + if route.tap is :post { hundredths(strip.fader) } else { 0 }
+}
+
+// Pulling a fader down, even all the way, never changes what the musicians hear by a pre-fader
+// send.
+pub proof fn pre_fader_send_ignores_the_fader(source: Strip, send: Level, fader: Level) {
+  spec route = Route { level: send, tap: :pre }
+  claim through_route(Strip { ..source, fader }, route) == through_route(source, route)
+}
+
+// A post-fader send moves by just as much as its fader does.
+pub proof fn post_fader_send_follows_the_fader(source: Strip, send: Level, fader: level.Setting) {
+  spec route = Route { level: send, tap: :post }
+  claim if source.fader is :db(was) and through_route(source, route) is some(gain) {
+    through_route(Strip { ..source, fader: :db(fader) }, route) == gain + (fader - was)
+  }
+
+  claim through_route(Strip { ..source, fader: :off }, route) is none
+}
