@@ -44,6 +44,8 @@ pub fn Desk.find(self, name: Str) -> StripId? {
 
 pub fn Desk.name_of(self, id: StripId) -> Str { @strips.at(id).name }
 
+pub fn Desk.names_of(self, ids: [StripId]) -> List<Text> { ids.map(id => @strips.at(id).name) }
+
 // Returns the ids in the order that their strips were added.
 pub fn Desk.in_order(self, take ids: List<StripId>) -> List<StripId> {
   ids.sort_by_int(id => @strips.at(id).number)

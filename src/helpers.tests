@@ -7,9 +7,7 @@ pub fn id(desk: Desk, name: Str) -> StripId { desk.find(name) else panic("the te
 
 pub fn ids(desk: Desk, names: Str) -> List<StripId> { names.words().map(name => id(desk, name)) }
 
-pub fn names(desk: Desk, strips: [StripId]) -> Text {
-  strips.map(strip => desk.name_of(strip)).join(" ")
-}
+pub fn names(desk: Desk, strips: [StripId]) -> Text { desk.names_of(strips).join(" ") }
 
 pub fn connect(edit desk: Desk, source: Str, buses: Str) {
   desk.connect(id(desk, source), ids(desk, buses))

@@ -1,0 +1,114 @@
+// Reads a line as a command, and looks up its names on the desk.
+import unicode
+import extra/fuzzy
+import ./desk { Desk, Kind, StripId }
+import ./level { Level }
+import ./routing { Tap }
+
+pub table Verb | operands: Str                  | summary: Str {
+  add          | "track|group|aux|main NAME..." | "add tracks, subgroups, monitor mixes or mains"
+  fader        | "NAME DB"                      | "set a fader, as in -6, +2.5 or -inf"
+  mute         | "NAME"                         | "mute a track or a bus"
+  unmute       | "NAME"                         | "unmute it"
+  route        | "SOURCE BUS..."                | "route after the fader, at 0 dB"
+  send         | "SOURCE BUS DB [pre|post]"     | "set a send, before or after the fader"
+  unroute      | "SOURCE BUS..."                | "remove routes or sends"
+  gains        | "[OUTPUT...]"                  | "print each output's gain from every track"
+  help         | ""                             | "list the commands"
+  quit         | ""                             | "leave"
+}
+
+pub type Command =
+  | add(Kind, names: List<Text>)
+  | set_fader(StripId, Level)
+  | set_muted(StripId, Bool)
+  | route(source: StripId, buses: List<StripId>)
+  | send(source: StripId, bus: StripId, level: Level, tap: Tap?)
+  | unroute(source: StripId, buses: List<StripId>)
+  | gains(outputs: List<StripId>)
+  | help
+  | quit
+
+// Says why a line wasn't carried out.
+pub data Refused { message: Text }
+
+// Returns none for a blank line or a comment.
+pub fn parse(desk: Desk, line: Str) -> Command? {
+  words = unicode.words(line)
+  first = try words.first()
+  if first.starts_with("#") { return none }
+  verb = Verb.from_name(first.lower_ascii())
+    else fail Refused { message: "there's no command \"{first}\"; try help" }
+
+  match (verb, words[1..]) {
+    (:add, [kind, _, ..]) => :add(parse_kind(kind), words[2..].map(word => parse_new_name(word)))
+    (:fader, [name, db]) => :set_fader(find(desk, name), parse_level(db))
+    (:mute, [name]) => :set_muted(find(desk, name), true)
+    (:unmute, [name]) => :set_muted(find(desk, name), false)
+    (:route, [source, _, ..]) => :route(find(desk, source), find_all(desk, words[2..]))
+    (:send, [source, bus, db]) => :send(find(desk, source), find(desk, bus), parse_level(db), none)
+    (:send, [source, bus, db, tap]) =>
+      :send(find(desk, source), find(desk, bus), parse_level(db), parse_tap(tap))
+    (:unroute, [source, _, ..]) => :unroute(find(desk, source), find_all(desk, words[2..]))
+    (:gains, []) => :gains(desk.ids().filter(id => desk.strips.at(id).kind.is_output))
+    (:gains, _) => :gains(words[1..].map(name => find_output(desk, name)))
+    (:help, []) => :help
+    (:quit, []) => :quit
+    else => fail Refused { message: "usage: {verb.usage()}" }
+  }
+}
+
+pub fn Verb.usage(self) -> Text { "{@name} {@operands}".trim_end() }
+
+// A name that's nearly right is only suggested, since a guess could change the wrong channel.
+fn find(desk: Desk, name: Str) -> StripId {
+  if desk.find(name) is some(id) { return id }
+  hint = match best_matches(name, desk.names_of(desk.ids())) {
+    [best, ..] => "; did you mean {best}?"
+    [] => ""
+  }
+
+  fail Refused { message: "nothing is named \"{name}\"{hint}" }
+}
+
+// Returns the choices that match a partly typed word, whatever its case, with the best first.
+pub fn best_matches(typed: Str, choices: [Text]) -> List<Text> {
+  fuzzy.query(unicode.lower(typed)).best_match_indexes(choices, choices.size).map(at => choices[at])
+}
+
+// A name that's repeated counts once.
+fn find_all(desk: Desk, names: [Str]) -> List<StripId> {
+  Set.of(names.map(name => find(desk, name))).keys()
+}
+
+fn find_output(desk: Desk, name: Str) -> StripId {
+  id = find(desk, name)
+  strip = desk.strips.at(id)
+  if not strip.kind.is_output {
+    fail Refused { message: "{strip.name} is a {strip.kind}; the outputs are the auxes and mains" }
+  }
+
+  id
+}
+
+fn parse_new_name(word: Str) -> Text {
+  if word.chars.any(c => c.is_unsafe_to_print()) {
+    fail Refused { message: "a name can't have control characters" }
+  }
+
+  word
+}
+
+fn parse_kind(word: Str) -> Kind {
+  Kind.from_name(word.lower_ascii()) else fail Refused { message: "usage: {Verb.add.usage()}" }
+}
+
+fn parse_tap(word: Str) -> Tap {
+  Tap.from_name(word.lower_ascii()) else fail Refused { message: "usage: {Verb.send.usage()}" }
+}
+
+fn parse_level(word: Str) -> Level {
+  level.parse(word) else fail Refused {
+    message: "\"{word}\" isn't a level; give -inf, or dB from -1000 to +1000 in steps of 0.01",
+  }
+}

@@ -1,0 +1,40 @@
+import ./helpers { id, ids, small_desk }
+
+fn refusal(line: Str) -> Text {
+  desk = small_desk()
+  _ = parse(desk, line) catch e { return e.message }
+  "accepted"
+}
+
+test "words are read in any case and with any spacing" {
+  desk = small_desk()
+  expect parse(desk, " SEND\tkick  a -6dB Pre ")
+    == :send(id(desk, "Kick"), id(desk, "A"), :db(-6), :pre)
+  expect parse(desk, "add Aux Wedge IEM") == :add(:aux, ["Wedge", "IEM"])
+  expect parse(desk, "route Kick B A b") == :route(id(desk, "Kick"), ids(desk, "B A"))
+  expect parse(desk, "gains") == :gains(ids(desk, "Mains"))
+}
+
+test "blank lines and comments are no command" {
+  expect parse(small_desk(), each("", "  ", "# mute Kick", " #note")) is none
+}
+
+test "a mistake is explained" {
+  expect refusal("solo Kick") == `there's no command "solo"; try help`
+  expect refusal("fader Kick") == "usage: fader NAME DB"
+  expect refusal("quit now") == "usage: quit"
+  expect refusal(each("add Vox", "add lead Vox")) == "usage: add track|group|aux|main NAME..."
+  expect refusal("send Kick A 0 before") == "usage: send SOURCE BUS DB [pre|post]"
+  expect refusal("fader Kick loud").starts_with(`"loud" isn't a level`)
+  expect refusal("gains A") == "A is a group; the outputs are the auxes and mains"
+  expect refusal("add track a\u{1b}[2J") == "a name can't have control characters"
+}
+
+test "part of a name is never taken for the name" {
+  expect refusal("mute MNS") == `nothing is named "MNS"; did you mean Mains?`
+  expect refusal("mute Vox") == `nothing is named "Vox"`
+}
+
+test "any words after a verb are read or refused" (verb: Verb, words: List<Text>) {
+  _ = refusal("{verb} {words.join(" ")}")
+}
