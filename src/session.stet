@@ -1,0 +1,88 @@
+// Carries out commands on the desk, and says what each one did.
+import unicode
+import ./command { Command, Refused, Verb }
+import ./desk { Desk, Refusal, StripId }
+import ./level { Level }
+import ./report
+import ./routing { Feedback, Route, Tap }
+
+pub type Next = go_on | quit
+
+pub fn run_line(edit desk: Desk, line: [u8]) -> Next {
+  // A command that's refused leaves the desk as it was.
+  claim if fails { identical(desk, old desk) }
+
+  text = line.utf8() else fail Refused { message: "the line isn't UTF-8" }
+  parsed = command.parse(desk, text) else return :go_on
+  run(edit desk, parsed) catch e {
+    match e {
+      Refusal(refusal) => fail Refused { message: explain(desk, refusal) }
+      Feedback(feedback) => fail Refused { message: explain_loop(desk, feedback.chain) }
+    }
+  }
+}
+
+fn run(edit desk: Desk, parsed: Command) -> Next {
+  claim if fails { identical(desk, old desk) }
+
+  match parsed {
+    :add(kind, names) => {
+      desk.add(kind, names)
+      Console.print("added {kind} {names.join(", ")}")
+    }
+    :set_fader(id, fader) => {
+      desk.set_fader(id, fader)
+      Console.print("{desk.name_of(id)} fader at {fader} dB")
+    }
+    :set_muted(id, is_muted) => {
+      desk.set_muted(id, is_muted)
+      Console.print("{desk.name_of(id)} {if is_muted { "muted" } else { "unmuted" }}")
+    }
+    :route(source, buses) => {
+      desk.connect(source, buses)
+      for bus in buses { Console.print(report.path_text(desk, [source, bus])) }
+    }
+    :send(source, bus, level, tap) => send(edit desk, source, bus, level, tap)
+    :unroute(source, buses) => unroute(edit desk, source, buses)
+    :gains([]) => Console.print("no outputs yet; add a main or an aux")
+    :gains(outputs) => report.gains(desk, outputs, line => Console.print(line))
+    :help => Console.print(help())
+    :quit => return :quit
+  }
+
+  :go_on
+}
+
+// Changing only the level of a send keeps its tap.
+fn send(edit desk: Desk, source: StripId, bus: StripId, level: Level, tap: Tap?) {
+  desk.send(source, bus, Route {
+    level,
+    tap: tap else desk.routes.get(source, bus)?.tap else :post,
+  })
+
+  Console.print(report.path_text(desk, [source, bus]))
+}
+
+fn unroute(edit desk: Desk, source: StripId, buses: [StripId]) {
+  desk.disconnect(source, buses)
+  for bus in buses {
+    Console.print("{desk.name_of(source)} no longer feeds {desk.name_of(bus)}")
+  }
+}
+
+fn help() -> Text {
+  unicode.format_table(Verb.all.map(verb => [verb.usage(), verb.summary]), []).trim_end()
+}
+
+fn explain(desk: Desk, refusal: Refusal) -> Text {
+  match refusal {
+    :name_taken(name) => "the name {name} is taken"
+    :not_a_bus(id) => "{desk.name_of(id)} is a track, and only a bus can be fed"
+    :not_routed(source, bus) => "{desk.name_of(source)} doesn't feed {desk.name_of(bus)}"
+  }
+}
+
+fn explain_loop(desk: Desk, chain: [StripId]) -> Text {
+  source = desk.name_of(chain[chain.size - 1])
+  "that would make a loop: {source} -> {desk.names_of(chain).join(" -> ")}"
+}
