@@ -13,6 +13,7 @@ pub table Verb | operands: Str                  | summary: Str {
   route        | "SOURCE BUS..."                | "route after the fader, at 0 dB"
   send         | "SOURCE BUS DB [pre|post]"     | "set a send, before or after the fader"
   unroute      | "SOURCE BUS..."                | "remove routes or sends"
+  delete       | "NAME"                         | "delete a track or a bus, and its routes"
   gains        | "[OUTPUT...]"                  | "print each output's gain from every track"
   help         | ""                             | "list the commands"
   quit         | ""                             | "leave"
@@ -25,6 +26,7 @@ pub type Command =
   | route(source: StripId, buses: List<StripId>)
   | send(source: StripId, bus: StripId, level: Level, tap: Tap?)
   | unroute(source: StripId, buses: List<StripId>)
+  | delete(StripId)
   | gains(outputs: List<StripId>)
   | help
   | quit
@@ -50,6 +52,7 @@ pub fn parse(desk: Desk, line: Str) -> Command? {
     (:send, [source, bus, db, tap]) =>
       :send(find(desk, source), find(desk, bus), parse_level(db), parse_tap(tap))
     (:unroute, [source, _, ..]) => :unroute(find(desk, source), find_all(desk, words[2..]))
+    (:delete, [name]) => :delete(find(desk, name))
     (:gains, []) => :gains(desk.ids().filter(id => desk.strips.at(id).kind.is_output))
     (:gains, _) => :gains(words[1..].map(name => find_output(desk, name)))
     (:help, []) => :help

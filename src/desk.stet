@@ -112,3 +112,31 @@ pub fn Desk.disconnect(edit self, source: StripId, buses: [StripId]) {
 
   for bus in buses { _ = @routes.remove(source, bus) }
 }
+
+// Returns the strips that are routed to this bus.
+pub fn Desk.feeders_of(self, id: StripId) -> List<StripId> { @in_order(@routes.lefts_of(id)) }
+
+// Others depend on a bus if they reach an output by way of it, or get a signal from it.
+pub fn Desk.is_depended_on(self, id: StripId) -> Bool {
+  @strips.at(id).kind.is_bus
+    and not (@routes.lefts_of(id).is_empty() and @routes.rights_of(id).is_empty())
+}
+
+// Removes a strip, with its routes in and out.
+pub fn Desk.remove(edit self, id: StripId) {
+  claim not @strips.has(id)
+  claim every other: StripId {
+    other == id or identical(@strips.get(other), (old @strips).get(other))
+  }
+
+  claim @routes.keeps_values_of(old @routes)
+  claim every from: StripId {
+    every to: StripId {
+      @routes.has(from, to) == ((old @routes).has(from, to) and from != id and to != id)
+    }
+  }
+
+  @routes.remove_left(id)
+  @routes.remove_right(id)
+  _ = @strips.remove(id)
+}

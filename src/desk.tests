@@ -65,3 +65,13 @@ test "nothing feeds a track, and only a route that's there can be removed" {
   expect desk.disconnect(id(desk, "A"), ids(desk, "C B")) fails :not_routed(_, _)
   expect desk.fed_by("A") == "C"
 }
+
+test "a deletion keeps the order, and a new strip with the old name has no routes" {
+  var desk = small_desk()
+  connect(edit desk, "Kick", "A B C")
+  connect(edit desk, "A", "Mains")
+  desk.remove(id(desk, "A"))
+  desk.add(:group, ["A"])
+  expect names(desk, desk.ids()) == "Kick B C Mains A"
+  expect desk.fed_by("Kick") == "B C" and desk.fed_by("A") == ""
+}

@@ -15,7 +15,7 @@ Options is cli.Cli
 fn run_commands() -> u8 {
   var desk = Desk.new(), input = Input.new(), exit_code: u8 = 0
   while input.next_line() is some(line) {
-    next = session.run_line(edit desk, line) catch Refused(refused) {
+    next = session.run_line(edit desk, edit input, line) catch Refused(refused) {
       io.print_error("line {input.line_number}: {refused.message}")
       exit_code = 1
       continue

@@ -69,3 +69,37 @@ test "quit, help and an empty desk" with scenarios {
     expect run_command("extra").exit_code == 2
   })
 }
+
+const routed = "route Kick Drums\nroute Drums Mains\n"
+
+const asked = "Kick -> Drums\nDrums -> Mains\n"
+  + "Drums is fed by Kick and feeds Mains. Delete it and its routes? [yes/no]\n"
+
+test "a bus in use is deleted only after a yes" with scenarios {
+  with_tool(() => {
+    expect plan(routed + "delete Drums\nYes\nmute Drums") == CommandResult {
+      exit_code: 1,
+      stdout: asked + "deleted Drums\n",
+      stderr: "line 9: nothing is named \"Drums\"\n",
+    }
+
+    expect plan(routed + "delete Drums\nn\nmute Drums")
+      == CommandResult { stdout: asked + "kept Drums\nDrums muted\n" }
+  })
+}
+
+test "with no answer the bus is kept, and the next command isn't lost" with scenarios {
+  stderr = "line 7: not done, since the next line isn't yes or no\n"
+  with_tool(() => {
+    expect plan(routed + "delete Drums\nmute Drums")
+      == CommandResult { exit_code: 1, stdout: asked + "Drums muted\n", stderr }
+    expect plan(routed + "delete Drums") == CommandResult { exit_code: 1, stdout: asked, stderr }
+  })
+}
+
+test "a track or an unused bus is deleted with no question" with scenarios {
+  with_tool(() => {
+    expect plan("route Kick Drums\ndelete Kick\ndelete Drums")
+      == CommandResult { stdout: "Kick -> Drums\ndeleted Kick\ndeleted Drums\n" }
+  })
+}

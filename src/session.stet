@@ -2,28 +2,39 @@
 import unicode
 import ./command { Command, Refused, Verb }
 import ./desk { Desk, Refusal, StripId }
+import ./input { Input }
 import ./level { Level }
 import ./report
 import ./routing { Feedback, Route, Tap }
 
 pub type Next = go_on | quit
 
-pub fn run_line(edit desk: Desk, line: [u8]) -> Next {
+pub fn run_line(edit desk: Desk, edit input: Input, line: [u8]) -> Next {
   // A command that's refused leaves the desk as it was.
   claim if fails { identical(desk, old desk) }
 
   text = line.utf8() else fail Refused { message: "the line isn't UTF-8" }
   parsed = command.parse(desk, text) else return :go_on
-  run(edit desk, parsed) catch e {
+  run(edit desk, edit input, parsed) catch e {
     match e {
       Refusal(refusal) => fail Refused { message: explain(desk, refusal) }
       Feedback(feedback) => fail Refused { message: explain_loop(desk, feedback.chain) }
+      else => fail e
     }
   }
 }
 
-fn run(edit desk: Desk, parsed: Command) -> Next {
+fn run(edit desk: Desk, edit input: Input, parsed: Command) -> Next {
   claim if fails { identical(desk, old desk) }
+
+  // A bus that has a route in or out is only deleted after a yes.
+  claim before Desk.remove(was, id) {
+    last Input.confirm returned true
+      or (was.strips.get(id) is some(strip) and strip.kind is :track)
+      or every other: StripId {
+        not was.routes.has(other, id) and not was.routes.has(id, other)
+      }
+  }
 
   match parsed {
     :add(kind, names) => {
@@ -44,6 +55,7 @@ fn run(edit desk: Desk, parsed: Command) -> Next {
     }
     :send(source, bus, level, tap) => send(edit desk, source, bus, level, tap)
     :unroute(source, buses) => unroute(edit desk, source, buses)
+    :delete(id) => delete(edit desk, edit input, id)
     :gains([]) => Console.print("no outputs yet; add a main or an aux")
     :gains(outputs) => report.gains(desk, outputs, line => Console.print(line))
     :help => Console.print(help())
@@ -68,6 +80,26 @@ fn unroute(edit desk: Desk, source: StripId, buses: [StripId]) {
   for bus in buses {
     Console.print("{desk.name_of(source)} no longer feeds {desk.name_of(bus)}")
   }
+}
+
+fn delete(edit desk: Desk, edit input: Input, id: StripId) {
+  name: Text = desk.name_of(id)
+  if desk.is_depended_on(id) and not input.confirm(delete_question(desk, id)) {
+    Console.print("kept {name}")
+    return
+  }
+
+  desk.remove(id)
+  Console.print("deleted {name}")
+}
+
+fn delete_question(desk: Desk, bus: StripId) -> Text {
+  var links = List<Text>()
+  for (verb, others) in [("is fed by", desk.feeders_of(bus)), ("feeds", desk.buses_of(bus))] {
+    if not others.is_empty() { links.push("{verb} {desk.names_of(others).join(", ")}") }
+  }
+
+  "{desk.name_of(bus)} {links.join(" and ")}. Delete it and its routes?"
 }
 
 fn help() -> Text {
