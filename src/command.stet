@@ -15,6 +15,7 @@ pub table Verb | operands: Str                  | summary: Str {
   unroute      | "SOURCE BUS..."                | "remove routes or sends"
   delete       | "NAME"                         | "delete a track or a bus, and its routes"
   gains        | "[OUTPUT...]"                  | "print each output's gain from every track"
+  show         | ""                             | "print the commands that rebuild this desk"
   help         | ""                             | "list the commands"
   quit         | ""                             | "leave"
 }
@@ -28,6 +29,7 @@ pub type Command =
   | unroute(source: StripId, buses: List<StripId>)
   | delete(StripId)
   | gains(outputs: List<StripId>)
+  | show
   | help
   | quit
 
@@ -55,6 +57,7 @@ pub fn parse(desk: Desk, line: Str) -> Command? {
     (:delete, [name]) => :delete(find(desk, name))
     (:gains, []) => :gains(desk.ids().filter(id => desk.strips.at(id).kind.is_output))
     (:gains, _) => :gains(words[1..].map(name => find_output(desk, name)))
+    (:show, []) => :show
     (:help, []) => :help
     (:quit, []) => :quit
     else => fail Refused { message: "usage: {verb.usage()}" }

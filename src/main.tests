@@ -103,3 +103,25 @@ test "a track or an unused bus is deleted with no question" with scenarios {
       == CommandResult { stdout: "Kick -> Drums\ndeleted Kick\ndeleted Drums\n" }
   })
 }
+
+test "show prints commands that rebuild the desk" with scenarios {
+  commands = """
+    add track Kick Snare
+    add group Drums
+    add aux Wedge
+    add main Mains
+    add track Vox
+    fader Kick -2.5
+    route Kick Drums Mains
+    send Kick Wedge 0 pre
+    mute Snare
+    send Snare Wedge -inf post
+    fader Mains -inf
+
+    """
+  with_tool(() => {
+    expect run_command("", input: commands + "show").stdout
+      == run_command("", input: commands).stdout + commands
+    expect run_command("", input: "show").stdout == "# the desk is empty\n"
+  })
+}

@@ -1,4 +1,5 @@
-// The table of gains. It's printed a line at a time, since a desk can have very many paths.
+// The table of gains, and the plan. They're printed a line at a time, since a desk can have very
+// many paths.
 import unicode
 import ./desk { Desk, StripId }
 import ./gain
@@ -49,4 +50,34 @@ pub fn path_text(desk: Desk, path: [StripId]) -> Text {
   }
 
   text
+}
+
+// Prints the commands that rebuild this desk from an empty one.
+pub fn plan(desk: Desk, print: fn(Str)) {
+  ids = desk.ids()
+  if ids.is_empty() { print("# the desk is empty") }
+  for alike in ids.chunks_by(id => desk.strips.at(id).kind) {
+    print("add {desk.strips.at(alike[0]).kind} {desk.names_of(alike).join(" ")}")
+  }
+
+  for id in ids { print_settings(desk, id, print) }
+}
+
+fn print_settings(desk: Desk, id: StripId, print: fn(Str)) {
+  strip = desk.strips.at(id)
+  if strip.fader != level.unity { print("fader {strip.name} {strip.fader}") }
+  if strip.is_muted { print("mute {strip.name}") }
+
+  buses = desk.buses_of(id)
+  assigned = buses.filter(bus => desk.routes.at(id, bus) == routing.plain)
+  if not assigned.is_empty() {
+    print("route {strip.name} {desk.names_of(assigned).join(" ")}")
+  }
+
+  for bus in buses {
+    route = desk.routes.at(id, bus)
+    if route != routing.plain {
+      print("send {strip.name} {desk.name_of(bus)} {route.level} {route.tap}")
+    }
+  }
 }

@@ -58,6 +58,7 @@ fn run(edit desk: Desk, edit input: Input, parsed: Command) -> Next {
     :delete(id) => delete(edit desk, edit input, id)
     :gains([]) => Console.print("no outputs yet; add a main or an aux")
     :gains(outputs) => report.gains(desk, outputs, line => Console.print(line))
+    :show => report.plan(desk, line => Console.print(line))
     :help => Console.print(help())
     :quit => return :quit
   }
