@@ -1,5 +1,6 @@
 // These tests run the real main on a simulated machine, with its commands in a pipe.
 import server/scenarios { CommandResult, run_command }
+import ./model { Model, Step }
 
 fn with_tool(scene: fn()) { scenarios.run(main, autostart: false, scene) }
 
@@ -123,5 +124,37 @@ test "show prints commands that rebuild the desk" with scenarios {
     expect run_command("", input: commands + "show").stdout
       == run_command("", input: commands).stdout + commands
     expect run_command("", input: "show").stdout == "# the desk is empty\n"
+  })
+}
+
+// Random steps seldom build long parallel paths, so some runs start with them.
+const mesh: List<Step> = [
+  :route(:kick, :drums, :band),
+  :route(:vox, :band, :mains),
+  :route(:drums, :band, :mains),
+  :route(:band, :wedge, :mains),
+  :send(:kick, :wedge, :half, true),
+]
+
+test "the gains and refusals are those of a plain model" (starts_routed: Bool, steps: List<Step>)
+    with scenarios {
+  var expected = Model.new()
+  if starts_routed {
+    for step in mesh { expected.apply(step) }
+  }
+
+  for step in steps { expected.apply(step) }
+  with_tool(() => {
+    replies = run_command("", input: expected.script).stdout
+    ran = run_command("", input: expected.script + "gains")
+    expect ran.stdout.strip_prefix(replies) == expected.gains()
+    expect ran.stderr.lines().map(line => "{line.cut(':').0}")
+      == expected.refused_lines.map(number => "line {number}")
+    expect ran.exit_code == if expected.refused_lines.is_empty() { 0 } else { 1 }
+
+    // What `show` prints is accepted, and gives the same gains.
+    shown = run_command("", input: expected.script + "show").stdout.trim_prefix(replies)
+    rebuilt = run_command("", input: shown + "gains")
+    expect rebuilt.exit_code == 0 and rebuilt.stdout.ends_with(expected.gains())
   })
 }

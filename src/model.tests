@@ -1,0 +1,157 @@
+// A slow, plain desk, written from SPEC.md. It shares no code with the program, lists every path,
+// and sums their amplitudes directly.
+
+// With so few names, random steps often make parallel paths and loops.
+pub table Name | kind: Str {
+  kick         | "track"
+  vox          | "track"
+  drums        | "group"
+  band         | "group"
+  wedge        | "aux"
+  mains        | "main"
+}
+
+pub table Knob | typed: Str | db: F64 {
+  off          | "-inf"     | -F64.infinity()
+  low          | "-12.25"   | -12.25
+  half         | "-6"       | -6.0
+  unity        | "0"        | 0.0
+  boost        | "+3.5"     | 3.5
+}
+
+pub type Step =
+  | fader(Name, Knob)
+  | mute(Name, Bool)
+  | route(Name, Name, Name)
+  | send(Name, Name, Knob, is_pre: Bool)
+  | unroute(Name, Name)
+  | delete_and_add(Name)
+
+data Link { from: Name, to: Name, level: Knob = :unity, is_pre: Bool = false }
+
+pub type Model {
+  order: List<Name> = [],
+  faders: Map<Name, Knob> = Map(),
+  muted: Set<Name> = Set(),
+  links: List<Link> = [],
+  pub readonly script: Text = "",
+  pub readonly refused_lines: List<Int> = [],
+}
+
+pub fn Model.new() -> Model {
+  var model = Model {}
+  for name in Name.all { model.add(name) }
+  model
+}
+
+fn Model.add(edit self, name: Name) {
+  @script += "add {name.kind} {name}\n"
+  @order.push(name)
+  @faders[name] = :unity
+  _ = @muted.swap_remove(name)
+}
+
+// Takes the step, and adds its commands to the script.
+pub fn Model.apply(edit self, step: Step) {
+  match step {
+    :fader(name, knob) => {
+      @script += "fader {name} {knob.typed}\n"
+      @faders[name] = knob
+    }
+    :mute(name, is_muted) => {
+      @script += "{if is_muted { "mute" } else { "unmute" }} {name}\n"
+      if is_muted { @muted.add(name) } else { _ = @muted.swap_remove(name) }
+    }
+    :route(from, first, second) => {
+      @script += "route {from} {first} {second}\n"
+      if not (@may_link(from, first) and @may_link(from, second)) { return @refuse() }
+      for to in [first, second] {
+        if not @is_linked(from, to) { @links.push(Link { from, to }) }
+      }
+    }
+    :send(from, to, level, is_pre) => {
+      @script += "send {from} {to} {level.typed} {if is_pre { "pre" } else { "post" }}\n"
+      if not @may_link(from, to) { return @refuse() }
+      @links.retain(link => (link.from, link.to) != (from, to))
+      @links.push(Link { from, to, level, is_pre })
+    }
+    :unroute(from, to) => {
+      @script += "unroute {from} {to}\n"
+      if not @is_linked(from, to) { return @refuse() }
+      @links.retain(link => (link.from, link.to) != (from, to))
+    }
+    :delete_and_add(name) => {
+      @script += "delete {name}\n"
+      if name.kind != "track" and @links.any(link => link.from == name or link.to == name) {
+        @script += "yes\n"
+      }
+
+      @links.retain(link => link.from != name and link.to != name)
+      @order.retain(other => other != name)
+      @add(name)
+    }
+  }
+}
+
+fn Model.refuse(edit self) { @refused_lines.push(@script.count("\n")) }
+
+fn Model.is_linked(self, from: Name, to: Name) -> Bool {
+  @links.any(link => link.from == from and link.to == to)
+}
+
+fn Model.may_link(self, from: Name, to: Name) -> Bool {
+  to.kind != "track" and @paths(to, from).is_empty()
+}
+
+// Returns each path as it's written, with its gain in dB, including the silent ones.
+fn Model.paths(self, from: Name, to: Name) -> List<(Text, F64)> {
+  mute = if @muted.has(from) { Knob.off.db } else { 0.0 }
+  fader = (@faders.get(from) else panic("every name has a fader")).db
+  if from == to { return [("{to}", mute + fader)] }
+
+  var found = List<(Text, F64)>()
+  for bus in @order {
+    link = @links.first_where(link => link.from == from and link.to == bus) else continue
+    db = mute + link.level.db + if link.is_pre { 0.0 } else { fader }
+    arrow = if link.is_pre {
+      "-[{link.level.typed} pre]->"
+    } else if link.level != :unity {
+      "-[{link.level.typed} post]->"
+    } else {
+      "->"
+    }
+
+    for (rest, rest_db) in @paths(bus, to) { found.push(("{from} {arrow} {rest}", db + rest_db)) }
+  }
+
+  found
+}
+
+fn signed(db: F64) -> Text {
+  digits = db.abs().to_fixed(2)
+  if digits == "0.00" { digits } else if db > 0.0 { "+{digits}" } else { "-{digits}" }
+}
+
+// Returns what `gains` should print.
+pub fn Model.gains(self) -> Text {
+  var text = ""
+  for output in @order.filter(name => name.kind is "aux" | "main") {
+    text += "{output} ({output.kind}{if @muted.has(output) { ", muted" } else { "" }})\n"
+    for track in @order.filter(name => name.kind == "track") {
+      text += "  {track.name.pad_end(4)}  {cells(@paths(track, output))}\n"
+    }
+  }
+
+  text
+}
+
+fn cells(paths: [(Text, F64)]) -> Text {
+  heard = paths.filter(((_, db)) => db > Knob.off.db)
+  if paths.is_empty() { return "   -inf dB  not routed" }
+  if heard.is_empty() { return "   -inf dB  routed, but silent" }
+
+  var amplitude = 0.0
+  for (_, db) in heard { amplitude += F64(10).pow(db / 20.0) }
+  lines = heard.map(((path, db)) => "{path} ({signed(db)} dB)")
+  "{signed(20.0 * amplitude.log10()).pad_start(7)} dB  {lines.join("\n" + " ".repeat(20))}"
+}
