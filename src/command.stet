@@ -55,7 +55,7 @@ pub fn parse(desk: Desk, line: Str) -> Command? {
       :send(find(desk, source), find(desk, bus), parse_level(db), parse_tap(tap))
     (:unroute, [source, _, ..]) => :unroute(find(desk, source), find_all(desk, words[2..]))
     (:delete, [name]) => :delete(find(desk, name))
-    (:gains, []) => :gains(desk.ids().filter(id => desk.strips.at(id).kind.is_output))
+    (:gains, []) => :gains(desk.outputs())
     (:gains, _) => :gains(words[1..].map(name => find_output(desk, name)))
     (:show, []) => :show
     (:help, []) => :help

@@ -54,6 +54,10 @@ pub fn Desk.in_order(self, take ids: List<StripId>) -> List<StripId> {
 
 pub fn Desk.ids(self) -> List<StripId> { @in_order(@strips.by_id.ids()) }
 
+pub fn Desk.buses(self) -> List<StripId> { @ids().filter(id => @strips.at(id).kind.is_bus) }
+
+pub fn Desk.outputs(self) -> List<StripId> { @ids().filter(id => @strips.at(id).kind.is_output) }
+
 // Adds a strip for each name, unmuted and with its fader at 0 dB, or else adds none of them.
 pub fn Desk.add(edit self, kind: Kind, names: [Text]) {
   claim if fails { identical(self, old self) }
