@@ -1,34 +1,72 @@
-// Where commands and answers come from.
+// Where commands and answers come from: a prompt on a terminal, or else plain lines.
 import io
+import screen_io { Interrupted, ScreenIo }
+import terminal { NoTerminal }
+import extra/prompt
 import ./command { Refused }
+import ./completion
+import ./desk { Desk }
 
-// `unread` holds a line that was read as an answer, but wasn't one.
+// `unread` holds the later lines of a paste, or a line that was read as an answer but wasn't one.
 pub unique type Input {
+  pub readonly has_prompt: Bool,
+  editor: prompt.Input,
   reader: io.Reader,
-  unread: List<u8>? = none,
+  unread: Deque<List<u8>> = Deque(),
   pub readonly line_number: Int = 0,
 }
 
-pub fn Input.new() -> Input { Input { reader: io.stdin() } }
-
-// Returns none when the input has ended.
-pub fn Input.next_line(edit self) -> List<u8>? {
-  line = try (@unread.take() else @reader.read_line())
-  @line_number += 1
-  line
+pub fn Input.new() -> Input {
+  Input { has_prompt: can_prompt(), editor: prompt.Input.new("mix> ", []), reader: io.stdin() }
 }
 
-// Asks a question, and reads the next line as its answer. A script that didn't expect the question
-// is refused, and doesn't lose that line.
-pub fn Input.confirm(edit self, question: Str) -> Bool {
-  Console.print("{question} [yes/no]")
-  line = @reader.read_line()
-  if line is some(typed) and parse_answer(typed) is some(answer) {
-    @line_number += 1
-    return answer
+fn can_prompt() -> Bool {
+  Terminal.is_terminal(:input) and (terminal.prompt(_ => true) catch NoTerminal(_) { false })
+}
+
+// Returns none when the input has ended. The desk's names are offered as completions.
+pub fn Input.next_line(edit self, desk: Desk) -> List<u8>? {
+  while @unread.is_empty() {
+    if not @has_prompt {
+      @unread.push_back(try @reader.read_line())
+      continue
+    }
+
+    typed = terminal.prompt(screen => with ScreenIo = screen {
+      @editor.read(complete: text => completion.complete(desk, text))
+    })
+
+    match typed {
+      :text(text) => for line in text.lines() { @unread.push_back(copy line.bytes) }
+      :interrupted => {}
+      :eof => return none
+    }
   }
 
-  @unread = line
+  @line_number += 1
+  @unread.pop_front()
+}
+
+// At the prompt, Enter by itself and Ctrl-C both mean no.
+pub fn Input.confirm(edit self, question: Str) -> Bool {
+  if not @has_prompt { return @confirm_by_next_line(question) }
+  terminal.prompt(screen => with ScreenIo = screen {
+    prompt.confirm(question, false) catch Interrupted(_) { false }
+  })
+}
+
+// A script that didn't expect the question is refused, and doesn't lose its next line.
+fn Input.confirm_by_next_line(edit self, question: Str) -> Bool {
+  Console.print("{question} [yes/no]")
+  if @reader.read_line() is some(line) {
+    if parse_answer(line) is some(answer) {
+      @line_number += 1
+      return answer
+    }
+
+    @unread.push_back(line)
+  }
+
   fail Refused { message: "not done, since the next line isn't yes or no" }
 }
 

@@ -1,5 +1,6 @@
-// These tests run the real main on a simulated machine, with its commands in a pipe.
-import server/scenarios { CommandResult, run_command }
+// These tests run the real main on a simulated machine, first in a pipe and then on a terminal.
+import extra/tui
+import server/scenarios { CommandResult, HostProcess, becomes_true, run_command, start_command }
 import ./model { Model, Step }
 
 fn with_tool(scene: fn()) { scenarios.run(main, autostart: false, scene) }
@@ -156,5 +157,48 @@ test "the gains and refusals are those of a plain model" (starts_routed: Bool, s
     shown = run_command("", input: expected.script + "show").stdout.trim_prefix(replies)
     rebuilt = run_command("", input: shown + "gains")
     expect rebuilt.exit_code == 0 and rebuilt.stdout.ends_with(expected.gains())
+  })
+}
+
+fn screen(app: HostProcess) -> Text {
+  var pane = tui.Pane.new(80, 60, 0)
+  _ = pane.push(app.terminal_output().bytes)
+  pane.frame(0).text()
+}
+
+// Types the keys, and waits for the screen to show the text.
+fn press(app: HostProcess, keys: Str, expected: Str) {
+  app.type_text(keys)
+  _ = becomes_true(1s, () => screen(app).contains(expected))
+  expect screen(app).contains(expected)
+}
+
+// Starts the program on a terminal, and pastes the lines that set up a small desk.
+fn start_at_prompt() -> HostProcess {
+  app = start_command("", has_terminal: true)
+  app.resize(80, 60)
+  press(app, "", "mix>")
+  press(app, "\u{1b}[200~{setup}\u{1b}[201~\r", "added main Mains\nmix>")
+  app
+}
+
+test "Tab completes names, and leaving prints the plan" with scenarios {
+  with_tool(() => {
+    app = start_at_prompt()
+    press(app, "sen\t kk\t wdg\t -6 pr\t\r", "Kick -[-6 pre]-> Wedge\nmix>")
+    press(app, "route Band Band\r", "refused: that would make a loop: Band -> Band\nmix>")
+    press(app, "delete Kick\u{3}mute Band\r", "Band muted\nmix>")
+    press(app, "\u{4}", setup + "send Kick Wedge -6 pre\nmute Band")
+    expect app.wait_for_exit(1s) == 0
+  })
+}
+
+test "at the prompt, only a yes deletes a bus in use" with scenarios {
+  (keys, reply) = each(("y\r", "deleted"), ("n\r", "kept"), ("\r", "kept"), ("\u{3}", "kept"))
+  with_tool(() => {
+    app = start_at_prompt()
+    press(app, "route Kick Drums\r", "Kick -> Drums\nmix>")
+    press(app, "delete Drums\r", "Drums is fed by Kick. Delete it and its routes? [y/N]")
+    press(app, keys, "{reply} Drums\nmix>")
   })
 }
