@@ -10,7 +10,7 @@ pub table Verb | operands: Str                  | summary: Str {
   fader        | "NAME DB"                      | "set a fader, as in -6, +2.5 or -inf"
   mute         | "NAME"                         | "mute a track or a bus"
   unmute       | "NAME"                         | "unmute it"
-  route        | "SOURCE BUS..."                | "route after the fader, at 0 dB"
+  route        | "SOURCE [BUS...]"              | "route post-fader at 0 dB, or tick buses in a list"
   send         | "SOURCE BUS DB [pre|post]"     | "set a send, before or after the fader"
   unroute      | "SOURCE BUS..."                | "remove routes or sends"
   delete       | "NAME"                         | "delete a track or a bus, and its routes"
@@ -25,6 +25,7 @@ pub type Command =
   | set_fader(StripId, Level)
   | set_muted(StripId, Bool)
   | route(source: StripId, buses: List<StripId>)
+  | tick_buses(source: StripId)
   | send(source: StripId, bus: StripId, level: Level, tap: Tap?)
   | unroute(source: StripId, buses: List<StripId>)
   | delete(StripId)
@@ -49,6 +50,7 @@ pub fn parse(desk: Desk, line: Str) -> Command? {
     (:fader, [name, db]) => :set_fader(find(desk, name), parse_level(db))
     (:mute, [name]) => :set_muted(find(desk, name), true)
     (:unmute, [name]) => :set_muted(find(desk, name), false)
+    (:route, [source]) => :tick_buses(find(desk, source))
     (:route, [source, _, ..]) => :route(find(desk, source), find_all(desk, words[2..]))
     (:send, [source, bus, db]) => :send(find(desk, source), find(desk, bus), parse_level(db), none)
     (:send, [source, bus, db, tap]) =>

@@ -97,6 +97,16 @@ pub fn Desk.connect(edit self, source: StripId, buses: [StripId]) {
   routing.connect(edit @routes, source, buses)
 }
 
+// Like `connect`, but also removes the source's routes to any other buses.
+pub fn Desk.connect_only(edit self, source: StripId, buses: [StripId]) {
+  require @strips.has(source), buses.all(bus => @strips.has(bus))
+  claim if fails { identical(self, old self) }
+
+  unwanted = @routes.rights_of(source).filter(bus => not buses.has(bus))
+  @connect(source, buses)
+  for bus in unwanted { _ = @routes.remove(source, bus) }
+}
+
 // Sets the level and the tap of a route, and adds the route if it's new.
 pub fn Desk.send(edit self, source: StripId, bus: StripId, route: Route) {
   require @strips.has(source), @strips.has(bus)

@@ -47,6 +47,21 @@ pub fn Input.next_line(edit self, desk: Desk) -> List<u8>? {
   @unread.pop_front()
 }
 
+// Shows a list with some choices ticked already, and returns the positions of those that end up
+// ticked. Returns none after Esc or Ctrl-C.
+pub fn Input.tick(self, question: Str, choices: [Text], ticked: [Bool]) -> List<Size>? {
+  require @has_prompt
+
+  var menu = prompt.Menu.new(question, choices)
+  for at, is_ticked in ticked {
+    if is_ticked { menu.mark(at) }
+  }
+
+  terminal.prompt(screen => with ScreenIo = screen {
+    menu.multi_select() catch Interrupted(_) { none }
+  })
+}
+
 // At the prompt, Enter by itself and Ctrl-C both mean no.
 pub fn Input.confirm(edit self, question: Str) -> Bool {
   if not @has_prompt { return @confirm_by_next_line(question) }

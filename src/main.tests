@@ -202,3 +202,39 @@ test "at the prompt, only a yes deletes a bus in use" with scenarios {
     press(app, keys, "{reply} Drums\nmix>")
   })
 }
+
+const down = "\u{1b}[B"
+
+test "ticks add and remove routes, and a send that stays ticked keeps its level" with scenarios {
+  with_tool(() => {
+    app = start_at_prompt()
+    press(app, "route Kick Drums\r", "Kick -> Drums\nmix>")
+    press(app, "send Kick Wedge -6 pre\r", "]-> Wedge\nmix>")
+    press(app, "route Kick\r", "Mains (main)")
+    press(app, " {down} {down}{down} \r", "Kick no longer feeds Drums\nKick -> Band\n")
+    press(app, "show\r", setup + "route Kick Band Mains\nsend Kick Wedge -6 pre\nmix>")
+  })
+}
+
+test "no tick counts if one makes a loop, or if the list is left" with scenarios {
+  (key, reply) = each(
+    ("\r", "refused: that would make a loop: Band -> Drums -> Band"),
+    ("\u{1b}", "the routing is unchanged"),
+    ("\u{3}", "the routing is unchanged"),
+  )
+  with_tool(() => {
+    app = start_at_prompt()
+    press(app, "route Drums Band\r", "Drums -> Band\nmix>")
+    press(app, "route Band Mains\r", "Band -> Mains\nmix>")
+    press(app, "route Band\r", "Mains (main)")
+    press(app, " {down} {down} {key}", "{reply}\nmix>")
+    press(app, "show\r", setup + "route Drums Band\nroute Band Mains\nmix>")
+  })
+}
+
+test "a script has to name the buses" with scenarios {
+  with_tool(() => {
+    expect plan("route Kick").stderr
+      == "line 5: name the buses, since ticking them needs a terminal\n"
+  })
+}

@@ -51,10 +51,14 @@ fn run(edit desk: Desk, edit input: Input, parsed: Command) -> Next {
     }
     :route(source, buses) => {
       desk.connect(source, buses)
-      for bus in buses { Console.print(report.path_text(desk, [source, bus])) }
+      print_routes(desk, source, buses)
     }
+    :tick_buses(source) => tick_buses(edit desk, input, source)
     :send(source, bus, level, tap) => send(edit desk, source, bus, level, tap)
-    :unroute(source, buses) => unroute(edit desk, source, buses)
+    :unroute(source, buses) => {
+      desk.disconnect(source, buses)
+      print_unrouted(desk, source, buses)
+    }
     :delete(id) => delete(edit desk, edit input, id)
     :gains([]) => Console.print("no outputs yet; add a main or an aux")
     :gains(outputs) => report.gains(desk, outputs, line => Console.print(line))
@@ -73,11 +77,42 @@ fn send(edit desk: Desk, source: StripId, bus: StripId, level: Level, tap: Tap?)
     tap: tap else desk.routes.get(source, bus)?.tap else :post,
   })
 
-  Console.print(report.path_text(desk, [source, bus]))
+  print_routes(desk, source, [bus])
 }
 
-fn unroute(edit desk: Desk, source: StripId, buses: [StripId]) {
-  desk.disconnect(source, buses)
+// The list starts as the source's row of the routing matrix, so unticking a bus removes its route.
+fn tick_buses(edit desk: Desk, input: Input, source: StripId) {
+  if not input.has_prompt {
+    fail Refused { message: "name the buses, since ticking them needs a terminal" }
+  }
+
+  buses = desk.buses().filter(bus => bus != source)
+  if buses.is_empty() {
+    fail Refused { message: "there's no bus to route to; add one first" }
+  }
+
+  had = desk.buses_of(source)
+  labels = buses.map(bus => "{desk.name_of(bus)} ({desk.strips.at(bus).kind})")
+  positions = input.tick(
+    "Route {desk.name_of(source)} to",
+    labels,
+    buses.map(bus => had.has(bus)),
+  ) else {
+    Console.print("the routing is unchanged")
+    return
+  }
+
+  ticked = positions.map(at => buses[at])
+  desk.connect_only(source, ticked)
+  print_unrouted(desk, source, had.filter(bus => not ticked.has(bus)))
+  print_routes(desk, source, ticked)
+}
+
+fn print_routes(desk: Desk, source: StripId, buses: [StripId]) {
+  for bus in buses { Console.print(report.path_text(desk, [source, bus])) }
+}
+
+fn print_unrouted(desk: Desk, source: StripId, buses: [StripId]) {
   for bus in buses {
     Console.print("{desk.name_of(source)} no longer feeds {desk.name_of(bus)}")
   }
