@@ -2,8 +2,11 @@
 
 ## Open questions
 - Should a plan be saved in a file? SPEC.md doesn't ask for one, so the program touches no files.
+  A plan is lost if the program is killed, or by Ctrl-C in the middle of a long table of gains.
 - Does muting a channel also cut its pre-fader sends? Desks differ. Here it does, since SPEC.md says
   that a muted element contributes nothing downstream.
+- Should some kinds of route be refused? SPEC.md names the usual ones. Here anything may feed any
+  bus, so an aux can return to the mains, and only loops and routes into a track are refused.
 
 ## Rules that must always hold
 1. My routing never has a feedback loop, and a route is only called a loop if it would make one.
@@ -15,3 +18,21 @@
 5. Nothing is heard through a muted channel or bus, or through a send at minus infinity.
 6. A bus that others depend on is never deleted until I say yes.
 7. Deleting something takes its own routes with it, and leaves every other route as it was.
+
+## Other rules
+- A name is one word with no control characters. Case doesn't matter, and no two tracks or buses
+  share a name. Part of a name is completed or suggested, but never acted on.
+- A level is `-inf` (or `off`), or from -1000 to +1000 dB in steps of 0.01, with or without `dB`
+  joined on. A finer one is refused and not rounded. Summed gains are rounded to 0.01 dB.
+- An output's gain includes its own fader and mute.
+- A source has at most one route to each bus, and a send is that route with a level and a tap.
+  `route` and ticking leave an existing send as it is, and `send` with no tap keeps the old tap.
+- A muted or silent route still counts toward a loop, and toward a bus being in use.
+- A bus is in use if any route goes into it or out of it. A track is deleted with no question.
+- A command that names or ticks several things is carried out for all of them or for none.
+- Tracks, buses and paths are listed in the order that the tracks and buses were added. Silent paths
+  aren't listed, and all the others are, however many there are.
+- At the prompt, Enter by itself or Ctrl-C answers a question with no, and Esc or Ctrl-C leaves the
+  list of buses with nothing changed. Refusals there don't affect the exit code.
+- In a script, a question that isn't followed by `yes` or `no` (or `y` or `n`) refuses the deletion,
+  and the next line is run as a command. `route` with no buses is refused.
