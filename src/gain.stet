@@ -37,6 +37,7 @@ pub fn along(desk: Desk, path: [StripId]) -> Db? {
 
   var total: Db = 0
   for at, id in path {
+    // So far the path is heard, and `total` is the sum of its gains.
     invariant every done in 0..at { not is_cut(desk, path, done) }
     invariant total.units == range_list(0, at).sum(done => hundredths_added(desk, path, done))
 

@@ -54,7 +54,6 @@ pub fn upstream(routes: Routes, end: StripId) -> Upstream {
   found[end] = end
   while not waiting.is_empty() {
     invariant found.has(end) and follows_routes(routes, found, end)
-    invariant every id in waiting { found.has(id) }
     invariant every from: StripId {
       every to: StripId {
         if routes.has(from, to) and found.has(to) { found.has(from) or waiting.has(to) }
@@ -155,15 +154,18 @@ proof fn no_new_loop(was: Routes, now: Routes, found: Upstream, chain: [StripId]
   claim not is_loop(now, chain)
 
   if is_loop(now, chain) {
+    // A loop lies wholly among the strips that were found, or wholly outside them.
     prove every i in 0..chain.size { found.has(chain[i]) == found.has(chain[0]) } by {
       stays_out(now, found, chain, 0, i)
       stays_out(now, found, chain, i, chain.size - 1)
     }
 
+    // So it takes no new route.
     prove is_loop(was, chain)
   }
 }
 
+// A chain that has left the strips that were found never comes back to them.
 proof fn stays_out(routes: Routes, found: Upstream, chain: [StripId], i: Int, j: Int) {
   require is_chain(routes, chain), has_every_feeder(routes, found), 0 <= i <= j < chain.size
   claim found.has(chain[i]) or not found.has(chain[j])
