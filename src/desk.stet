@@ -101,10 +101,12 @@ pub fn Desk.connect(edit self, source: StripId, buses: [StripId]) {
 pub fn Desk.connect_only(edit self, source: StripId, buses: [StripId]) {
   require @strips.has(source), buses.all(bus => @strips.has(bus))
   claim if fails { identical(self, old self) }
+  claim if succeeds { routing.feeds_only(old @routes, @routes, source, buses) }
+  claim identical(@strips, old @strips)
 
   unwanted = @routes.rights_of(source).filter(bus => not buses.has(bus))
   @connect(source, buses)
-  for bus in unwanted { _ = @routes.remove(source, bus) }
+  routing.disconnect(edit @routes, source, unwanted)
 }
 
 // Sets the level and the tap of a route, and adds the route if it's new.
@@ -118,13 +120,16 @@ pub fn Desk.send(edit self, source: StripId, bus: StripId, route: Route) {
 
 // Removes the routes from `source` to all of the buses, or to none.
 pub fn Desk.disconnect(edit self, source: StripId, buses: [StripId]) {
+  claim fails == any bus in buses { not (old @routes).has(source, bus) }
   claim if fails { identical(self, old self) }
+  claim if succeeds { routing.removes_only(old @routes, @routes, source, buses) }
+  claim identical(@strips, old @strips)
 
   for bus in buses {
     if not @routes.has(source, bus) { fail Refusal.not_routed(source, bus) }
   }
 
-  for bus in buses { _ = @routes.remove(source, bus) }
+  routing.disconnect(edit @routes, source, buses)
 }
 
 // Returns the strips that are routed to this bus.

@@ -66,6 +66,26 @@ test "nothing feeds a track, and only a route that's there can be removed" {
   expect desk.fed_by("A") == "C"
 }
 
+test "every route that's named is removed, and no other" {
+  var desk = small_desk()
+  connect(edit desk, "Kick", "A B C Mains")
+  connect(edit desk, "A", "B C")
+  desk.disconnect(id(desk, "Kick"), ids(desk, "Mains A C"))
+  expect desk.fed_by("Kick") == "B" and desk.fed_by("A") == "B C"
+}
+
+test "every bus that's left out loses its route, and a send that's kept isn't changed" {
+  var desk = small_desk()
+  connect(edit desk, "Kick", "A C")
+  send(edit desk, "Kick", "B", :db(-6), :pre)
+  connect(edit desk, "A", "C")
+  desk.connect_only(id(desk, "Kick"), ids(desk, "B Mains"))
+  expect desk.fed_by("Kick") == "B Mains" and desk.fed_by("A") == "C"
+  expect desk.routes.get(id(desk, "Kick"), id(desk, "B")) == Route { level: :db(-6), tap: :pre }
+  desk.connect_only(id(desk, "Kick"), [])
+  expect desk.fed_by("Kick") == ""
+}
+
 test "a deletion keeps the order, and a new strip with the old name has no routes" {
   var desk = small_desk()
   connect(edit desk, "Kick", "A B C")

@@ -131,12 +131,43 @@ pub fn connect(edit routes: Routes, source: StripId, buses: [StripId]) {
   }
 }
 
-// True if `now` has the routes of `was`, unchanged, and otherwise just those from `source` to
+// Removes any routes from `source` to `buses`.
+pub fn disconnect(edit routes: Routes, source: StripId, buses: [StripId]) {
+  claim removes_only(old routes, routes, source, buses)
+
+  for at, bus in buses {
+    invariant removes_only(old routes, routes, source, buses[..at])
+
+    _ = routes.remove(source, bus)
+  }
+}
+
+// True if `now` has the routes of `was`, unchanged, and otherwise just plain ones from `source` to
 // `buses`.
 pub spec fn adds_only(was: Routes, now: Routes, source: StripId, buses: [StripId]) -> Bool {
   now.keeps_values_of(was) and every from: StripId {
     every to: StripId {
       now.has(from, to) == (was.has(from, to) or (from == source and buses.has(to)))
+        and if now.has(from, to) and not was.has(from, to) { now.get(from, to) == plain }
+    }
+  }
+}
+
+// True if `now` has the routes of `was`, unchanged, except for those from `source` to `buses`.
+pub spec fn removes_only(was: Routes, now: Routes, source: StripId, buses: [StripId]) -> Bool {
+  now.keeps_values_of(was) and every from: StripId {
+    every to: StripId {
+      now.has(from, to) == (was.has(from, to) and not (from == source and buses.has(to)))
+    }
+  }
+}
+
+// True if `source` now feeds just `buses`, any new routes are plain, and the rest are as they were.
+pub spec fn feeds_only(was: Routes, now: Routes, source: StripId, buses: [StripId]) -> Bool {
+  now.keeps_values_of(was) and every from: StripId {
+    every to: StripId {
+      now.has(from, to) == (if from == source { buses.has(to) } else { was.has(from, to) })
+        and if now.has(from, to) and not was.has(from, to) { now.get(from, to) == plain }
     }
   }
 }
