@@ -34,6 +34,20 @@ pub type Desk {
   claim routing.has_no_loop(@routes)
   claim @routes.joins(@strips.by_id, @strips.by_id)
 
+  // Each strip is found by its own name, so no two share one.
+  claim every id: StripId {
+    if @strips.get(id) is some(strip) { @strips.find(unicode.name_key(strip.name)) == id }
+  }
+
+  // No two strips tie for a place in the order.
+  claim every id: StripId {
+    if @strips.get(id) is some(strip) {
+      strip.number < @strips_added and every other: StripId {
+        if @strips.get(other)?.number == strip.number { other == id }
+      }
+    }
+  }
+
 pub fn Desk.new() -> Desk { Desk {} }
 
 pub fn Desk.find(self, name: Str) -> StripId? {
@@ -61,6 +75,7 @@ pub fn Desk.outputs(self) -> List<StripId> { @ids().filter(id => @strips.at(id).
 // Adds a strip for each name, unmuted and with its fader at 0 dB, or else adds none of them.
 pub fn Desk.add(edit self, kind: Kind, names: [Text]) {
   claim if fails { identical(self, old self) }
+  claim if succeeds { has_added(old self, self, kind, names) }
 
   var keys = Set<Text>()
   for name in names {
@@ -69,16 +84,61 @@ pub fn Desk.add(edit self, kind: Kind, names: [Text]) {
     }
   }
 
-  for name in names {
+  for at, name in names {
+    invariant has_added(old self, self, kind, names[..at])
+
     strip = Strip { name, kind, number: @strips_added }
     _ = @strips.add(unicode.name_key(name), strip) else panic("the name was free")
     @strips_added += 1
   }
 }
 
-pub fn Desk.set_fader(edit self, id: StripId, fader: Level) { @strips.at(id).fader = fader }
+// True if `now` is `was`, with a new strip of this kind for each name.
+pub spec fn has_added(was: Desk, now: Desk, kind: Kind, names: [Text]) -> Bool {
+  identical(now.routes, was.routes)
+    and (every name in names {
+      now.find(name) is some(id) and not was.strips.has(id) and now.strips.get(id)?.name == name
+    })
+    and every id: StripId {
+      if was.strips.has(id) {
+        now.strips.get(id) == was.strips.get(id)
+      } else if now.strips.get(id) is some(strip) {
+        names.has(strip.name)
+          and strip.kind == kind
+          and strip.fader == level.unity
+          and not strip.is_muted
+      } else {
+        true
+      }
+    }
+}
 
-pub fn Desk.set_muted(edit self, id: StripId, is_muted: Bool) { @strips.at(id).is_muted = is_muted }
+pub fn Desk.set_fader(edit self, id: StripId, fader: Level) {
+  claim has_set_fader(old self, self, id, fader)
+
+  @strips.at(id).fader = fader
+}
+
+pub fn Desk.set_muted(edit self, id: StripId, is_muted: Bool) {
+  claim has_set_muted(old self, self, id, is_muted)
+
+  @strips.at(id).is_muted = is_muted
+}
+
+pub spec fn has_set_fader(was: Desk, now: Desk, id: StripId, fader: Level) -> Bool {
+  was.strips.get(id) is some(strip) and has_changed_only(was, now, id, Strip { ..strip, fader })
+}
+
+pub spec fn has_set_muted(was: Desk, now: Desk, id: StripId, is_muted: Bool) -> Bool {
+  was.strips.get(id) is some(strip) and has_changed_only(was, now, id, Strip { ..strip, is_muted })
+}
+
+// True if `now` is `was`, with `strip` in place of the one that had this id.
+spec fn has_changed_only(was: Desk, now: Desk, id: StripId, strip: Strip) -> Bool {
+  identical(now.routes, was.routes) and now.strips.get(id) == strip and every other: StripId {
+    other == id or now.strips.get(other) == was.strips.get(other)
+  }
+}
 
 // Returns the buses that this strip is routed to.
 pub fn Desk.buses_of(self, id: StripId) -> List<StripId> { @in_order(@routes.rights_of(id)) }
@@ -112,7 +172,9 @@ pub fn Desk.connect_only(edit self, source: StripId, buses: [StripId]) {
 // Sets the level and the tap of a route, and adds the route if it's new.
 pub fn Desk.send(edit self, source: StripId, bus: StripId, route: Route) {
   require @strips.has(source), @strips.has(bus)
-  claim if fails { identical(self, old self) } else { @routes.get(source, bus) == route }
+  claim if fails { identical(self, old self) }
+  claim if succeeds { routing.sets_only(old @routes, @routes, source, bus, route) }
+  claim identical(@strips, old @strips)
 
   @connect(source, [bus])
   @routes.at(source, bus) = route

@@ -172,6 +172,21 @@ pub spec fn feeds_only(was: Routes, now: Routes, source: StripId, buses: [StripI
   }
 }
 
+// True if `now` has this route from `source` to `bus`, and the rest are as they were.
+pub spec fn sets_only(
+  was: Routes,
+  now: Routes,
+  source: StripId,
+  bus: StripId,
+  route: Route,
+) -> Bool {
+  every from: StripId {
+    every to: StripId {
+      now.get(from, to) == if from == source and to == bus { route } else { was.get(from, to) }
+    }
+  }
+}
+
 // Each new route leaves the strips that were found, and no route enters them. So a signal that has
 // taken a new route can't get back.
 proof fn no_new_loop(was: Routes, now: Routes, found: Upstream, chain: [StripId]) {
