@@ -2,7 +2,7 @@
 import idmap { Id, ManyToMany, NamedIdMap }
 import unicode
 import ./level { Level }
-import ./routing { Route, Routes }
+import ./routing { Feedback, Route, Routes }
 
 pub table Kind | is_bus: Bool | is_output: Bool {
   track        | false        | false
@@ -33,6 +33,13 @@ pub type Desk {
 }
   claim routing.has_no_loop(@routes)
   claim @routes.joins(@strips.by_id, @strips.by_id)
+
+  // Nothing feeds a track.
+  claim every from: StripId {
+    every to: StripId {
+      if @routes.has(from, to) { @strips.get(to)?.kind != :track }
+    }
+  }
 
   // Each strip is found by its own name, so no two share one.
   claim every id: StripId {
@@ -74,11 +81,17 @@ pub fn Desk.outputs(self) -> List<StripId> { @ids().filter(id => @strips.at(id).
 
 // Adds a strip for each name, unmuted and with its fader at 0 dB, or else adds none of them.
 pub fn Desk.add(edit self, kind: Kind, names: [Text]) {
+  claim fails == any at in 0..names.size { is_taken(old self, names, at) }
   claim if fails { identical(self, old self) }
   claim if succeeds { has_added(old self, self, kind, names) }
 
   var keys = Set<Text>()
-  for name in names {
+  for at, name in names {
+    invariant every done in 0..at { not is_taken(self, names, done) }
+    invariant every key: Text {
+      keys.has(key) == any done in 0..at { unicode.name_key(names[done]) == key }
+    }
+
     if @find(name) is not none or not keys.add(unicode.name_key(name)) {
       fail Refusal.name_taken(name)
     }
@@ -91,6 +104,13 @@ pub fn Desk.add(edit self, kind: Kind, names: [Text]) {
     _ = @strips.add(unicode.name_key(name), strip) else panic("the name was free")
     @strips_added += 1
   }
+}
+
+// True if a strip, or an earlier name in the list, has the name at this position.
+spec fn is_taken(desk: Desk, names: [Text], at: Int) -> Bool {
+  name = names.get(at) else return false
+  desk.find(name) is not none
+    or any earlier in 0..at { unicode.name_key(names[earlier]) == unicode.name_key(name) }
 }
 
 // True if `now` is `was`, with a new strip of this kind for each name.
@@ -147,6 +167,8 @@ pub fn Desk.buses_of(self, id: StripId) -> List<StripId> { @in_order(@routes.rig
 pub fn Desk.connect(edit self, source: StripId, buses: [StripId]) {
   require @strips.has(source), buses.all(bus => @strips.has(bus))
   claim if fails { identical(self, old self) }
+  claim if fails Refusal(refusal) { is_a_track_among(old self, refusal, buses) }
+  claim if fails Feedback(feedback) { feedback.is_real(old @routes, source, buses) }
   claim if succeeds { routing.adds_only(old @routes, @routes, source, buses) }
   claim identical(@strips, old @strips)
 
@@ -157,10 +179,16 @@ pub fn Desk.connect(edit self, source: StripId, buses: [StripId]) {
   routing.connect(edit @routes, source, buses)
 }
 
+spec fn is_a_track_among(desk: Desk, refusal: Refusal, buses: [StripId]) -> Bool {
+  refusal is :not_a_bus(id) and buses.has(id) and desk.strips.get(id)?.kind == :track
+}
+
 // Like `connect`, but also removes the source's routes to any other buses.
 pub fn Desk.connect_only(edit self, source: StripId, buses: [StripId]) {
   require @strips.has(source), buses.all(bus => @strips.has(bus))
   claim if fails { identical(self, old self) }
+  claim if fails Refusal(refusal) { is_a_track_among(old self, refusal, buses) }
+  claim if fails Feedback(feedback) { feedback.is_real(old @routes, source, buses) }
   claim if succeeds { routing.feeds_only(old @routes, @routes, source, buses) }
   claim identical(@strips, old @strips)
 
@@ -173,6 +201,8 @@ pub fn Desk.connect_only(edit self, source: StripId, buses: [StripId]) {
 pub fn Desk.send(edit self, source: StripId, bus: StripId, route: Route) {
   require @strips.has(source), @strips.has(bus)
   claim if fails { identical(self, old self) }
+  claim if fails Refusal(refusal) { is_a_track_among(old self, refusal, [bus]) }
+  claim if fails Feedback(feedback) { feedback.is_real(old @routes, source, [bus]) }
   claim if succeeds { routing.sets_only(old @routes, @routes, source, bus, route) }
   claim identical(@strips, old @strips)
 

@@ -103,16 +103,17 @@ fn way_down(routes: Routes, found: Upstream, start: StripId, end: StripId) -> Li
 // The routes that already lead from a bus to the source that was to feed it.
 pub data Feedback { chain: List<StripId> }
 
+pub spec fn Feedback.is_real(self, routes: Routes, source: StripId, buses: [StripId]) -> Bool {
+  any bus in buses { leads(routes, @chain, bus, source) }
+}
+
 // Gives `source` a plain route to each of `buses` that it doesn't feed yet, or else to none of
 // them.
 pub fn connect(edit routes: Routes, source: StripId, buses: [StripId]) {
   proved require has_no_loop(routes)
   claim has_no_loop(routes)
   claim if fails { identical(routes, old routes) }
-  claim if fails Feedback(loop_back) {
-    any bus in buses { leads(routes, loop_back.chain, bus, source) }
-  }
-
+  claim if fails Feedback(feedback) { feedback.is_real(routes, source, buses) }
   claim if succeeds { adds_only(old routes, routes, source, buses) }
 
   found = upstream(routes, source)
