@@ -235,19 +235,23 @@ pub fn Desk.is_depended_on(self, id: StripId) -> Bool {
 
 // Removes a strip, with its routes in and out.
 pub fn Desk.remove(edit self, id: StripId) {
-  claim not @strips.has(id)
-  claim every other: StripId {
-    other == id or identical(@strips.get(other), (old @strips).get(other))
-  }
-
-  claim @routes.keeps_values_of(old @routes)
-  claim every from: StripId {
-    every to: StripId {
-      @routes.has(from, to) == ((old @routes).has(from, to) and from != id and to != id)
-    }
-  }
+  claim has_removed(old self, self, id)
 
   @routes.remove_left(id)
   @routes.remove_right(id)
   _ = @strips.remove(id)
+}
+
+// True if `now` is `was`, without this strip and its routes.
+pub spec fn has_removed(was: Desk, now: Desk, id: StripId) -> Bool {
+  not now.strips.has(id)
+    and (every other: StripId {
+      other == id or identical(now.strips.get(other), was.strips.get(other))
+    })
+    and now.routes.keeps_values_of(was.routes)
+    and every from: StripId {
+      every to: StripId {
+        now.routes.has(from, to) == (was.routes.has(from, to) and from != id and to != id)
+      }
+    }
 }

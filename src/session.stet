@@ -1,17 +1,26 @@
 // Carries out commands on the desk, and says what each one did.
 import unicode
 import ./command { Command, Refused, Verb }
-import ./desk { Desk, Refusal, StripId }
+import ./desk { Desk, Refusal, StripId, has_added, has_removed, has_set_fader, has_set_muted }
 import ./input { Input }
 import ./level { Level }
 import ./report
-import ./routing { Feedback, Route, Tap }
+import ./routing { Feedback, Route, Routes, Tap }
 
 pub type Next = go_on | quit
 
 pub fn run_line(edit desk: Desk, edit input: Input, line: [u8]) -> Next {
   // A command that's refused leaves the desk as it was.
   claim if fails { identical(desk, old desk) }
+  claim if succeeds {
+    any command.parse(_, _) returned read_as {
+      if read_as is some(parsed) {
+        is_carried_out(parsed, old desk, desk)
+      } else {
+        identical(desk, old desk)
+      }
+    }
+  }
 
   text = line.utf8() else fail Refused { message: "the line isn't UTF-8" }
   parsed = command.parse(desk, text) else return :go_on
@@ -26,6 +35,7 @@ pub fn run_line(edit desk: Desk, edit input: Input, line: [u8]) -> Next {
 
 fn run(edit desk: Desk, edit input: Input, parsed: Command) -> Next {
   claim if fails { identical(desk, old desk) }
+  claim if succeeds { is_carried_out(parsed, old desk, desk) }
 
   // A bus that has a route in or out is only deleted after a yes.
   claim before Desk.remove(was, id) {
@@ -68,6 +78,38 @@ fn run(edit desk: Desk, edit input: Input, parsed: Command) -> Next {
   }
 
   :go_on
+}
+
+// True if the command has made its own change to the desk, and no other.
+spec fn is_carried_out(parsed: Command, was: Desk, now: Desk) -> Bool {
+  has_same_strips = identical(now.strips, was.strips)
+  match parsed {
+    :add(kind, names) => has_added(was, now, kind, names)
+    :set_fader(id, fader) => has_set_fader(was, now, id, fader)
+    :set_muted(id, is_muted) => has_set_muted(was, now, id, is_muted)
+    :route(source, buses) =>
+      has_same_strips and routing.adds_only(was.routes, now.routes, source, buses)
+    :tick_buses(source) => has_same_strips and changes_only_ticks(was.routes, now.routes, source)
+    :send(source, bus, level, tap) => {
+      route = Route { level, tap: tap else was.routes.get(source, bus)?.tap else :post }
+      has_same_strips and routing.sets_only(was.routes, now.routes, source, bus, route)
+    }
+    :unroute(source, buses) =>
+      has_same_strips and routing.removes_only(was.routes, now.routes, source, buses)
+    :delete(id) => has_removed(was, now, id) or identical(now, was)
+    :gains(_) | :show | :help | :quit => identical(now, was)
+  }
+}
+
+// True if only this source's routes have come or gone, and those that came are plain.
+spec fn changes_only_ticks(was: Routes, now: Routes, source: StripId) -> Bool {
+  every from: StripId {
+    every to: StripId {
+      now.get(from, to) == was.get(from, to)
+        or (from == source and not now.has(from, to))
+        or (from == source and not was.has(from, to) and now.get(from, to) == routing.plain)
+    }
+  }
 }
 
 // Changing only the level of a send keeps its tap.
@@ -119,6 +161,14 @@ fn print_unrouted(desk: Desk, source: StripId, buses: [StripId]) {
 }
 
 fn delete(edit desk: Desk, edit input: Input, id: StripId) {
+  // It asks just about a bus that has a route in or out, and keeps it only if the answer is no.
+  claim Input.confirm.calls.size == Int(is_bus_in_use(old desk, id))
+  claim if fails or Input.confirm returned false {
+    identical(desk, old desk)
+  } else {
+    has_removed(old desk, desk, id)
+  }
+
   name: Text = desk.name_of(id)
   if desk.is_depended_on(id) and not input.confirm(delete_question(desk, id)) {
     Console.print("kept {name}")
@@ -127,6 +177,12 @@ fn delete(edit desk: Desk, edit input: Input, id: StripId) {
 
   desk.remove(id)
   Console.print("deleted {name}")
+}
+
+spec fn is_bus_in_use(desk: Desk, id: StripId) -> Bool {
+  desk.strips.get(id) is some(strip)
+    and strip.kind is not :track
+    and any other: StripId { desk.routes.has(other, id) or desk.routes.has(id, other) }
 }
 
 fn delete_question(desk: Desk, bus: StripId) -> Text {
