@@ -161,7 +161,12 @@ spec fn has_changed_only(was: Desk, now: Desk, id: StripId, strip: Strip) -> Boo
 }
 
 // Returns the buses that this strip is routed to.
-pub fn Desk.buses_of(self, id: StripId) -> List<StripId> { @in_order(@routes.rights_of(id)) }
+pub fn Desk.buses_of(self, id: StripId) -> List<StripId> {
+  claim every bus: StripId { result.has(bus) == @routes.has(id, bus) }
+  claim result.all_distinct(bus => bus)
+
+  @in_order(@routes.rights_of(id))
+}
 
 // Routes `source` to all of the buses, or to none. A route that's there already keeps its settings.
 pub fn Desk.connect(edit self, source: StripId, buses: [StripId]) {

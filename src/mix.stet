@@ -1,5 +1,4 @@
 // What one output hears: its gain from each strip, and the paths that produce it.
-import graph
 import ./desk { Desk, StripId }
 import ./gain
 import ./level { Db }
@@ -16,19 +15,11 @@ pub fn Mix.new(desk: Desk, output: StripId) -> Mix {
   var mix = Mix { output, routed: routing.upstream(desk.routes, output), heard: Map() }
   fader = gain.after_fader(desk.strips.at(output)) else return mix
   mix.heard[output] = Heard { total: to_float(fader), onward: [] }
-  for id in buses_first(desk, mix.routed) {
+  for id in reverse routing.feeders_first(desk.routes, output) {
     if mix.sum_routes(desk, id) is some(heard) { mix.heard[id] = heard }
   }
 
   mix
-}
-
-// Orders the strips so that each comes after every bus that it feeds.
-fn buses_first(desk: Desk, strips: Upstream) -> List<StripId> {
-  ids = strips.keys()
-  routes = ids.flat_map(bus => desk.routes.lefts_of(bus).map(source => (source, bus)))
-  :sorted(order) = graph.dependency_order(ids, routes) else panic("a desk has no loops")
-  order
 }
 
 // Sums a strip's routes to the buses that are heard. Returns none if they're all silent.

@@ -84,6 +84,36 @@ pub fn upstream(routes: Routes, end: StripId) -> Upstream {
   found
 }
 
+// Lists `end` and all that leads to it, each once, and each after every strip that feeds it.
+pub fn feeders_first(routes: Routes, end: StripId) -> List<StripId> {
+  claim result.has(end) and is_feeders_first(routes, result)
+
+  var order = List<StripId>(), placed = Set<StripId>(), waiting: List<StripId> = [end]
+  while waiting.last() is some(id) {
+    invariant is_feeders_first(routes, order) and (placed.has(end) or waiting.has(end))
+    invariant every other: StripId { placed.has(other) == order.has(other) }
+
+    // A strip keeps waiting until its feeders are placed. That ends because there are no loops.
+    unplaced = routes.lefts_of(id).filter(feeder => not placed.has(feeder))
+    if unplaced.is_empty() {
+      if placed.add(id) { order.push(id) }
+      _ = waiting.pop()
+    } else {
+      waiting.append(unplaced)
+    }
+  }
+
+  order
+}
+
+pub spec fn is_feeders_first(routes: Routes, order: [StripId]) -> Bool {
+  order.all_distinct(id => id) and every at, id in order {
+    every feeder: StripId {
+      if routes.has(feeder, id) { order[..at].has(feeder) }
+    }
+  }
+}
+
 // Returns the strips on the way from `start` to `end`, including both.
 fn way_down(routes: Routes, found: Upstream, start: StripId, end: StripId) -> List<StripId> {
   proved require found.has(start) and follows_routes(routes, found, end)
