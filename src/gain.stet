@@ -52,6 +52,26 @@ pub fn along(desk: Desk, path: [StripId]) -> Db? {
   total
 }
 
+// True if the path runs from `source` to `output` by the desk's routes, and nothing silences it.
+pub spec fn is_heard(desk: Desk, path: [StripId], source: StripId, output: StripId) -> Bool {
+  path.size >= 1
+    and path[0] == source
+    and path[path.size - 1] == output
+    and is_open_after_fader(desk, output)
+    and every at in 1..path.size { is_open(desk, path[at - 1], path[at]) }
+}
+
+// True if there's a route from `source` to `bus`, and a signal gets through it.
+pub spec fn is_open(desk: Desk, source: StripId, bus: StripId) -> Bool {
+  strip = desk.strips.get(source) else return false
+  route = desk.routes.get(source, bus) else return false
+  not strip.is_muted and route.level is not :off and (route.tap is :pre or strip.fader is not :off)
+}
+
+pub spec fn is_open_after_fader(desk: Desk, id: StripId) -> Bool {
+  desk.strips.get(id) is some(strip) and not strip.is_muted and strip.fader is not :off
+}
+
 // The route by which the path leaves this position. The last strip is heard after its fader.
 spec fn way_out(desk: Desk, path: [StripId], at: Int) -> Route? {
   if 0 <= at < path.size - 1 { desk.routes.get(path[at], path[at + 1]) } else { routing.plain }

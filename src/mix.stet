@@ -8,25 +8,111 @@ import ./routing { Upstream }
 // lists the buses that those paths go to next, in the desk's order.
 type Heard { total: F64, onward: List<StripId> }
 
-pub type Mix { output: StripId, routed: Upstream, heard: Map<StripId, Heard> }
+type HeardStrips = Map<StripId, Heard>
+
+pub type Mix {
+  pub readonly desk: ProofOnly<Desk>,
+  pub readonly output: StripId,
+  routed: Upstream,
+  heard: HeardStrips,
+}
+  claim every id: StripId { is_worked_out(@desk, @output, @heard, id) }
+  claim every id: StripId {
+    if @heard.has(id) { has_path(@desk, id, @output, @heard.size) }
+  }
+
+// True if `heard` has the right entry for this strip, given its entries for the buses.
+spec fn is_worked_out(desk: Desk, output: StripId, heard: HeardStrips, id: StripId) -> Bool {
+  if id == output {
+    heard.has(id) == gain.is_open_after_fader(desk, id)
+      and if heard.get(id) is some(entry) { entry.onward.size == 0 }
+  } else {
+    is_summed(desk, heard, id, heard.get(id))
+  }
+}
+
+// True if the entry lists just the heard buses that the source's signal gets to, once each.
+spec fn is_summed(desk: Desk, heard: HeardStrips, source: StripId, entry: Heard?) -> Bool {
+  onward = entry?.onward else []
+  (entry is none) == (onward.size == 0) and onward.all_distinct(bus => bus) and every bus: StripId {
+    onward.has(bus) == (gain.is_open(desk, source, bus) and heard.has(bus))
+  }
+}
+
+// The limit on its size shows that the path is a list that the program could hold.
+spec fn has_path(desk: Desk, source: StripId, output: StripId, max_size: Int) -> Bool {
+  any path: List<StripId> {
+    gain.is_heard(desk, path, source, output) and path.size <= max_size
+  }
+}
 
 // Works back from the output, a route at a time, since there can be far more paths than routes.
 pub fn Mix.new(desk: Desk, output: StripId) -> Mix {
-  var mix = Mix { output, routed: routing.upstream(desk.routes, output), heard: Map() }
-  fader = gain.after_fader(desk.strips.at(output)) else return mix
-  mix.heard[output] = Heard { total: to_float(fader), onward: [] }
-  for id in reverse routing.feeders_first(desk.routes, output) {
-    if mix.sum_routes(desk, id) is some(heard) { mix.heard[id] = heard }
+  claim identical(result.desk, desk) and result.output == output
+
+  routed = routing.upstream(desk.routes, output)
+  Mix { desk: proof_only(desk), output, routed, heard: find_heard(desk, output) }
+}
+
+fn find_heard(desk: Desk, output: StripId) -> HeardStrips {
+  claim every id: StripId { is_worked_out(desk, output, result, id) }
+  claim every id: StripId {
+    if result.has(id) { has_path(desk, id, output, result.size) }
   }
 
-  mix
+  var heard = HeardStrips()
+  fader = gain.after_fader(desk.strips.at(output)) else return heard
+  heard[output] = Heard { total: to_float(fader), onward: [] }
+  prove gain.is_heard(desk, [output], output, output)
+
+  order = routing.feeders_first(desk.routes, output)
+  for at, id in reverse order {
+    invariant heard.has(output) and is_worked_out(desk, output, heard, output)
+    invariant every done in order[at..] { is_worked_out(desk, output, heard, done) }
+    invariant every other: StripId {
+      if heard.has(other) { other == output or order[at..].has(other) }
+    }
+
+    invariant every other: StripId {
+      if heard.has(other) { has_path(desk, other, output, heard.size) }
+    }
+
+    if id == output { continue }
+    entry = sum_routes(desk, heard, id) else continue
+    proof one_more_route(desk, id, entry.onward[0], output, heard.size)
+    heard[id] = entry
+  }
+
+  heard
+}
+
+proof fn one_more_route(desk: Desk, source: StripId, bus: StripId, output: StripId, size: Int) {
+  require gain.is_open(desk, source, bus), has_path(desk, bus, output, size), size < 1 << 48
+  claim has_path(desk, source, output, size + 1)
+
+  prove every path: List<StripId> {
+    if gain.is_heard(desk, path, bus, output) and path.size <= size {
+      has_path(desk, source, output, size + 1)
+    }
+  } by {
+    prove gain.is_heard(desk, [source] + path, source, output)
+  }
 }
 
 // Sums a strip's routes to the buses that are heard. Returns none if they're all silent.
-fn Mix.sum_routes(self, desk: Desk, source: StripId) -> Heard? {
+fn sum_routes(desk: Desk, heard: HeardStrips, source: StripId) -> Heard? {
+  claim is_summed(desk, heard, source, result)
+
   var total: F64? = none, onward = List<StripId>()
-  for bus in desk.buses_of(source) {
-    rest = @heard.get(bus) else continue
+  buses = desk.buses_of(source)
+  for at, bus in buses {
+    invariant (total is none) == onward.is_empty() and onward.all_distinct(bus => bus)
+    invariant every other: StripId {
+      onward.has(other)
+        == (buses[..at].has(other) and gain.is_open(desk, source, other) and heard.has(other))
+    }
+
+    rest = heard.get(bus) else continue
     first = gain.through_route(desk.strips.at(source), desk.routes.at(source, bus)) else continue
     by_bus = to_float(first) + rest.total
     total = if total is some(others) { level.sum_amplitudes(others, by_bus) } else { by_bus }
@@ -43,6 +129,15 @@ pub fn Mix.is_routed(self, source: StripId) -> Bool { @routed.has(source) }
 
 // Returns the output's gain from this strip, to the nearest 0.01 dB, or none if it isn't heard.
 pub fn Mix.gain_from(self, source: StripId) -> Db? {
+  claim (result is not none)
+    == any path: List<StripId> { gain.is_heard(@desk, path, source, @output) }
+
+  prove every path: List<StripId> {
+    if gain.is_heard(@desk, path, source, @output) { @heard.has(source) }
+  } by {
+    all_heard(self, path, source, 0)
+  }
+
   heard = try @heard.get(source)
   Db.from_float(heard.total, :half_even) else panic("a gain is a sum of settings, which are small")
 }
@@ -59,4 +154,13 @@ pub fn Mix.each_path<E>(self, source: StripId, visit: fn([StripId]) fails E) {
     heard = @heard.get(id) else panic("only buses that are heard are listed as onward")
     for bus in reverse heard.onward { waiting.push((path.size, bus)) }
   }
+}
+
+// Each strip on a path that's heard has an entry.
+proof fn all_heard(mix: Mix, path: [StripId], source: StripId, at: Int) {
+  require gain.is_heard(mix.desk, path, source, mix.output), 0 <= at < path.size
+  decreases path.size - at
+  claim mix.heard.has(path[at])
+
+  if at + 1 < path.size { all_heard(mix, path, source, at + 1) }
 }
