@@ -72,6 +72,16 @@ pub spec fn is_open_after_fader(desk: Desk, id: StripId) -> Bool {
   desk.strips.get(id) is some(strip) and not strip.is_muted and strip.fader is not :off
 }
 
+// The gain of an open route, in hundredths of a dB. Only a post-fader one includes the fader.
+pub spec fn hundredths_through(desk: Desk, source: StripId, bus: StripId) -> Int {
+  route = desk.routes.get(source, bus) else return 0
+  hundredths(route.level) + if route.tap is :post { hundredths_at_fader(desk, source) } else { 0 }
+}
+
+pub spec fn hundredths_at_fader(desk: Desk, id: StripId) -> Int {
+  if desk.strips.get(id) is some(strip) { hundredths(strip.fader) } else { 0 }
+}
+
 // The route by which the path leaves this position. The last strip is heard after its fader.
 spec fn way_out(desk: Desk, path: [StripId], at: Int) -> Route? {
   if 0 <= at < path.size - 1 { desk.routes.get(path[at], path[at + 1]) } else { routing.plain }

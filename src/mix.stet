@@ -25,19 +25,35 @@ pub type Mix {
 spec fn is_worked_out(desk: Desk, output: StripId, heard: HeardStrips, id: StripId) -> Bool {
   if id == output {
     heard.has(id) == gain.is_open_after_fader(desk, id)
-      and if heard.get(id) is some(entry) { entry.onward.size == 0 }
+      and if heard.get(id) is some(entry) {
+        entry.onward.size == 0 and identical(entry.total, in_db(gain.hundredths_at_fader(desk, id)))
+      }
   } else {
     is_summed(desk, heard, id, heard.get(id))
   }
 }
 
-// True if the entry lists just the heard buses that the source's signal gets to, once each.
+// True if the entry lists just the heard buses that the source's signal gets to, once each, and
+// its total is their sum.
 spec fn is_summed(desk: Desk, heard: HeardStrips, source: StripId, entry: Heard?) -> Bool {
   onward = entry?.onward else []
-  (entry is none) == (onward.size == 0) and onward.all_distinct(bus => bus) and every bus: StripId {
-    onward.has(bus) == (gain.is_open(desk, source, bus) and heard.has(bus))
-  }
+  (entry is none) == (onward.size == 0)
+    and identical(entry?.total, sum_by(desk, heard, source, onward))
+    and onward.all_distinct(bus => bus)
+    and every bus: StripId {
+      onward.has(bus) == (gain.is_open(desk, source, bus) and heard.has(bus))
+    }
 }
+
+// The sum as amplitudes, over these buses, of the gain to the bus plus the bus's own total.
+spec fn sum_by(desk: Desk, heard: HeardStrips, source: StripId, buses: [StripId]) -> F64? {
+  bus = try buses.last()
+  by_bus = in_db(gain.hundredths_through(desk, source, bus)) + (try heard.get(bus)).total
+  others = sum_by(desk, heard, source, buses[..buses.size - 1]) else return by_bus
+  level.sum_amplitudes(others, by_bus)
+}
+
+spec fn in_db(hundredths: Int) -> F64 { F64(hundredths) / 100.0 }
 
 // The limit on its size shows that the path is a list that the program could hold.
 spec fn has_path(desk: Desk, source: StripId, output: StripId, max_size: Int) -> Bool {
@@ -80,7 +96,18 @@ fn find_heard(desk: Desk, output: StripId) -> HeardStrips {
     if id == output { continue }
     entry = sum_routes(desk, heard, id) else continue
     proof one_more_route(desk, id, entry.onward[0], output, heard.size)
+    spec earlier = heard
     heard[id] = entry
+    prove every other: StripId {
+      if heard.get(other) is some(kept) and other != output {
+        identical(
+          sum_by(desk, heard, other, kept.onward),
+          sum_by(desk, earlier, other, kept.onward),
+        )
+      }
+    } by {
+      same_sum(desk, earlier, heard, other, heard[other].onward)
+    }
   }
 
   heard
@@ -106,6 +133,7 @@ fn sum_routes(desk: Desk, heard: HeardStrips, source: StripId) -> Heard? {
   var total: F64? = none, onward = List<StripId>()
   buses = desk.buses_of(source)
   for at, bus in buses {
+    invariant identical(total, sum_by(desk, heard, source, onward))
     invariant (total is none) == onward.is_empty() and onward.all_distinct(bus => bus)
     invariant every other: StripId {
       onward.has(other)
@@ -131,6 +159,8 @@ pub fn Mix.is_routed(self, source: StripId) -> Bool { @routed.has(source) }
 pub fn Mix.gain_from(self, source: StripId) -> Db? {
   claim (result is not none)
     == any path: List<StripId> { gain.is_heard(@desk, path, source, @output) }
+
+  claim if @heard.get(source) is some(entry) { result == Db.from_float(entry.total, :half_even) }
 
   prove every path: List<StripId> {
     if gain.is_heard(@desk, path, source, @output) { @heard.has(source) }
@@ -163,4 +193,12 @@ proof fn all_heard(mix: Mix, path: [StripId], source: StripId, at: Int) {
   claim mix.heard.has(path[at])
 
   if at + 1 < path.size { all_heard(mix, path, source, at + 1) }
+}
+
+// A sum depends only on the entries of the buses that are in it.
+proof fn same_sum(desk: Desk, a: HeardStrips, b: HeardStrips, source: StripId, buses: [StripId]) {
+  require every bus in buses { identical(a.get(bus), b.get(bus)) }
+  claim identical(sum_by(desk, a, source, buses), sum_by(desk, b, source, buses))
+
+  if buses.size > 0 { same_sum(desk, a, b, source, buses[..buses.size - 1]) }
 }
