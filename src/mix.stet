@@ -4,8 +4,9 @@ import ./gain
 import ./level { Db }
 import ./routing { Upstream }
 
-// `total` is the gain in dB from a strip's input to the output, over all of its paths. `onward`
-// lists the buses that those paths go to next, in the desk's order.
+// `total` is the gain from a strip's input to the output, over all of its paths. It's in hundredths
+// of a dB, so that a float adds levels with no rounding. `onward` lists the buses that those paths
+// go to next, in the desk's order.
 type Heard { total: F64, onward: List<StripId> }
 
 type HeardStrips = Map<StripId, Heard>
@@ -26,7 +27,7 @@ spec fn is_worked_out(desk: Desk, output: StripId, heard: HeardStrips, id: Strip
   if id == output {
     heard.has(id) == gain.is_open_after_fader(desk, id)
       and if heard.get(id) is some(entry) {
-        entry.onward.size == 0 and identical(entry.total, in_db(gain.hundredths_at_fader(desk, id)))
+        entry.onward.size == 0 and identical(entry.total, F64(gain.hundredths_at_fader(desk, id)))
       }
   } else {
     is_summed(desk, heard, id, heard.get(id))
@@ -48,12 +49,10 @@ spec fn is_summed(desk: Desk, heard: HeardStrips, source: StripId, entry: Heard?
 // The sum as amplitudes, over these buses, of the gain to the bus plus the bus's own total.
 spec fn sum_by(desk: Desk, heard: HeardStrips, source: StripId, buses: [StripId]) -> F64? {
   bus = try buses.last()
-  by_bus = in_db(gain.hundredths_through(desk, source, bus)) + (try heard.get(bus)).total
+  by_bus = F64(gain.hundredths_through(desk, source, bus)) + (try heard.get(bus)).total
   others = sum_by(desk, heard, source, buses[..buses.size - 1]) else return by_bus
-  level.sum_amplitudes(others, by_bus)
+  sum_amplitudes(others, by_bus)
 }
-
-spec fn in_db(hundredths: Int) -> F64 { F64(hundredths) / 100.0 }
 
 // The limit on its size shows that the path is a list that the program could hold.
 spec fn has_path(desk: Desk, source: StripId, output: StripId, max_size: Int) -> Bool {
@@ -78,7 +77,7 @@ fn find_heard(desk: Desk, output: StripId) -> HeardStrips {
 
   var heard = HeardStrips()
   fader = gain.after_fader(desk.strips.at(output)) else return heard
-  heard[output] = Heard { total: to_float(fader), onward: [] }
+  heard[output] = Heard { total: F64(fader.units), onward: [] }
   prove gain.is_heard(desk, [output], output, output)
 
   order = routing.feeders_first(desk.routes, output)
@@ -142,15 +141,16 @@ fn sum_routes(desk: Desk, heard: HeardStrips, source: StripId) -> Heard? {
 
     rest = heard.get(bus) else continue
     first = gain.through_route(desk.strips.at(source), desk.routes.at(source, bus)) else continue
-    by_bus = to_float(first) + rest.total
-    total = if total is some(others) { level.sum_amplitudes(others, by_bus) } else { by_bus }
+    by_bus = F64(first.units) + rest.total
+    total = if total is some(others) { sum_amplitudes(others, by_bus) } else { by_bus }
     onward.push(bus)
   }
 
   Heard { total: try total, onward }
 }
 
-fn to_float(db: Db) -> F64 { F64(db.units) / 100.0 }
+// Sums two gains that are in hundredths of a dB.
+fn sum_amplitudes(a: F64, b: F64) -> F64 { 100.0 * level.sum_amplitudes(a / 100.0, b / 100.0) }
 
 // Returns true if routes lead from the strip to the output, even if they're silent.
 pub fn Mix.is_routed(self, source: StripId) -> Bool { @routed.has(source) }
@@ -160,7 +160,9 @@ pub fn Mix.gain_from(self, source: StripId) -> Db? {
   claim (result is not none)
     == any path: List<StripId> { gain.is_heard(@desk, path, source, @output) }
 
-  claim if @heard.get(source) is some(entry) { result == Db.from_float(entry.total, :half_even) }
+  claim if @heard.get(source) is some(entry) {
+    result == Db.from_float(entry.total / 100.0, :half_even)
+  }
 
   prove every path: List<StripId> {
     if gain.is_heard(@desk, path, source, @output) { @heard.has(source) }
@@ -169,7 +171,8 @@ pub fn Mix.gain_from(self, source: StripId) -> Db? {
   }
 
   heard = try @heard.get(source)
-  Db.from_float(heard.total, :half_even) else panic("a gain is a sum of settings, which are small")
+  Db.from_float(heard.total / 100.0, :half_even)
+    else panic("a gain is a sum of settings, which are small")
 }
 
 // Visits each path by which the output hears this strip. It holds only one path at a time, and
