@@ -23,6 +23,7 @@ pub fn through_route(source: Strip, route: Route) -> Db? {
 pub fn along(desk: Desk, path: [StripId]) -> Db? {
   require path.size >= 1
   claim (result is none) == any at in 0..path.size { is_cut(desk, path, at) }
+  claim (result is not none) == is_heard(desk, path, path[0], path[path.size - 1])
   claim if result is some(gain) {
     gain.units == range_list(0, path.size).sum(at => hundredths_added(desk, path, at))
   }

@@ -157,17 +157,9 @@ pub fn Mix.is_routed(self, source: StripId) -> Bool { @routed.has(source) }
 
 // Returns the output's gain from this strip, to the nearest 0.01 dB, or none if it isn't heard.
 pub fn Mix.gain_from(self, source: StripId) -> Db? {
-  claim (result is not none)
-    == any path: List<StripId> { gain.is_heard(@desk, path, source, @output) }
-
+  claim (result is not none) == @hears(source)
   claim if @heard.get(source) is some(entry) {
     result == Db.from_float(entry.total / 100.0, :half_even)
-  }
-
-  prove every path: List<StripId> {
-    if gain.is_heard(@desk, path, source, @output) { @heard.has(source) }
-  } by {
-    all_heard(self, path, source, 0)
   }
 
   heard = try @heard.get(source)
@@ -175,18 +167,27 @@ pub fn Mix.gain_from(self, source: StripId) -> Db? {
     else panic("a gain is a sum of settings, which are small")
 }
 
-// Visits each path by which the output hears this strip. It holds only one path at a time, and
-// never follows a route that leads to no path.
-pub fn Mix.each_path<E>(self, source: StripId, visit: fn([StripId]) fails E) {
-  var path = List<StripId>(), waiting: List<(Size, StripId)> = []
-  if @heard.has(source) { waiting.push((0, source)) }
-  while waiting.pop() is some((depth, id)) {
-    path.truncate(depth)
-    path.push(id)
-    if id == @output { visit(path) }
-    heard = @heard.get(id) else panic("only buses that are heard are listed as onward")
-    for bus in reverse heard.onward { waiting.push((path.size, bus)) }
+// Returns the buses that the heard paths from this strip go to next, in the desk's order.
+pub fn Mix.onward_from(self, id: StripId) -> [StripId] {
+  claim result.all_distinct(bus => bus)
+  claim every bus: StripId {
+    result.has(bus) == (id != @output and gain.is_open(@desk, id, bus) and @hears(bus))
   }
+
+  if @heard.get(id) is some(heard) { heard.onward } else { [] }
+}
+
+// Returns true if any path from this strip to the output is heard.
+pub fn Mix.hears(self, source: StripId) -> Bool {
+  claim result == any path: List<StripId> { gain.is_heard(@desk, path, source, @output) }
+
+  prove every path: List<StripId> {
+    if gain.is_heard(@desk, path, source, @output) { @heard.has(source) }
+  } by {
+    all_heard(self, path, source, 0)
+  }
+
+  @heard.has(source)
 }
 
 // Each strip on a path that's heard has an entry.

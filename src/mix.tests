@@ -1,10 +1,12 @@
 import ./helpers { connect, id, ids, names, send, small_desk }
+import ./paths { Paths }
 
 // Returns the gain from Kick to the mains, and its paths.
 fn kick_in_mains(desk: Desk) -> (Db?, List<Text>) {
   mix = Mix(desk, id(desk, "Mains"))
   var paths = List<Text>()
-  mix.each_path(id(desk, "Kick"), path => paths.push(names(desk, path)))
+  var walk = Paths(mix, id(desk, "Kick"))
+  while walk.advance() { paths.push(names(desk, walk.current)) }
   (mix.gain_from(id(desk, "Kick")), paths)
 }
 

@@ -5,6 +5,7 @@ import ./desk { Desk, StripId }
 import ./gain
 import ./level
 import ./mix { Mix }
+import ./paths { Paths }
 import ./routing
 
 const gain_width = 7
@@ -23,6 +24,17 @@ pub fn gains(desk: Desk, outputs: [StripId], print: fn(Str)) {
 }
 
 fn print_track(desk: Desk, mix: Mix, track: StripId, name_width: Int, print: fn(Str)) {
+  proved require identical(mix.desk, desk)
+
+  // Each path that's heard is printed once, and no other is.
+  claim before print_path(path: shown) {
+    gain.is_heard(desk, shown, track, mix.output) and print_path(path: shown) never called
+  }
+
+  claim every heard: List<StripId> {
+    if gain.is_heard(desk, heard, track, mix.output) { print_path(path: heard) called }
+  }
+
   total = mix.gain_from(track)
   name = unicode.pad_end(desk.name_of(track), name_width)
   var margin = "  {name}  {level.format_gain(total).pad_start(gain_width)} dB  "
@@ -31,10 +43,21 @@ fn print_track(desk: Desk, mix: Mix, track: StripId, name_width: Int, print: fn(
   }
 
   blank = " ".repeat(unicode.display_width(margin))
-  mix.each_path(track, path => {
-    print("{margin}{path_text(desk, path)} ({level.format_gain(gain.along(desk, path))} dB)")
+  var paths = Paths(mix, track)
+  while paths.advance() {
+    invariant identical(paths.mix, mix) and paths.source == track
+    invariant every other: List<StripId> {
+      (print_path(path: other) called)
+        == (gain.is_heard(desk, other, track, mix.output) and not paths.is_ahead(other))
+    }
+
+    print_path(desk, margin, paths.current, print)
     margin = blank
-  })
+  }
+}
+
+fn print_path(desk: Desk, margin: Str, path: [StripId], print: fn(Str)) {
+  print("{margin}{path_text(desk, path)} ({level.format_gain(gain.along(desk, path))} dB)")
 }
 
 // Writes a path as in "Kick -> Drums -[-6 pre]-> Wedge", where the second route is a send.
