@@ -1,5 +1,5 @@
 // The gain along one path. Throughout, a gain of none is silence.
-import ./desk { Desk, Strip, StripId }
+import ./desk { Desk, Strip, StripId, has_set_fader }
 import ./level { Db, Level }
 import ./routing { Route }
 
@@ -121,4 +121,67 @@ pub proof fn post_fader_send_follows_the_fader(source: Strip, send: Level, fader
   }
 
   claim through_route(Strip { ..source, fader: :off }, route) is none
+}
+
+// Moving a fader, even to minus infinity, changes no path but those that leave it after the fader.
+pub proof fn other_paths_ignore_the_fader(
+  was: Desk,
+  now: Desk,
+  id: StripId,
+  fader: Level,
+  path: [StripId],
+) {
+  require has_set_fader(was, now, id, fader), path.size >= 1
+  require every at in 0..path.size { path[at] != id or way_out(was, path, at)?.tap == :pre }
+  claim if along(was, path) returns gain and along(now, path) returns moved { moved == gain }
+
+  prove every at in 0..path.size {
+    is_cut(now, path, at) == is_cut(was, path, at)
+      and hundredths_added(now, path, at) == hundredths_added(was, path, at)
+  }
+
+  sums_differ_at(was, now, path, 0, path.size)
+}
+
+// A path that leaves a strip after its fader moves by just as much as that fader does.
+pub proof fn a_path_follows_its_fader(
+  was: Desk,
+  now: Desk,
+  fader: level.Setting,
+  path: List<StripId>,
+  at: Int,
+) {
+  require 0 <= at < path.size, has_set_fader(was, now, path[at], :db(fader))
+  require way_out(was, path, at)?.tap == :post
+  claim if along(was, path) returns some(gain) and along(now, path) returns moved {
+    moved is some(db) and db.units - gain.units == fader.units - hundredths_at_fader(was, path[at])
+  }
+
+  if every other in 0..path.size { not is_cut(was, path, other) } {
+    // With no loops, the path meets the fader only once.
+    prove every other in 0..path.size { other == at or path[other] != path[at] } by {
+      prove not routing.is_loop(was.routes, path[min(at, other)..max(at, other) + 1])
+    }
+
+    prove every other in 0..path.size { not is_cut(now, path, other) }
+    sums_differ_at(was, now, path, at, path.size)
+  }
+}
+
+// If the desks add the same at every position but one, their sums differ by what they add there.
+proof fn sums_differ_at(was: Desk, now: Desk, path: [StripId], changed: Int, size: Int) {
+  require 0 <= changed, 0 <= size
+  require every at in 0..size {
+    at == changed or hundredths_added(now, path, at) == hundredths_added(was, path, at)
+  }
+
+  claim range_list(0, size).sum(at => hundredths_added(now, path, at))
+    == range_list(0, size).sum(at => hundredths_added(was, path, at))
+      + if changed < size {
+        hundredths_added(now, path, changed) - hundredths_added(was, path, changed)
+      } else {
+        0
+      }
+
+  if size > 0 { sums_differ_at(was, now, path, changed, size - 1) }
 }
