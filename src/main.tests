@@ -153,8 +153,9 @@ test "the gains and refusals are those of a plain model" (starts_routed: Bool, s
       == expected.refused_lines.map(number => "line {number}")
     expect ran.exit_code == if expected.refused_lines.is_empty() { 0 } else { 1 }
 
-    // What `show` prints is accepted, and gives the same gains.
+    // What `show` prints is the whole desk, is accepted, and gives the same gains.
     shown = run_command("", input: expected.script + "show").stdout.trim_prefix(replies)
+    expect shown == expected.plan()
     rebuilt = run_command("", input: shown + "gains")
     expect rebuilt.exit_code == 0 and rebuilt.stdout.ends_with(expected.gains())
   })

@@ -24,7 +24,11 @@ pub type Step =
   | mute(Name, Bool)
   | route(Name, Name, Name)
   | send(Name, Name, Knob, is_pre: Bool)
+  | send_level(Name, Name, Knob)
   | unroute(Name, Name)
+  | unroute_two(Name, Name, Name)
+  | unroute_all(Name)
+  | delete_but_keep(Name)
   | delete_and_add(Name)
 
 data Link { from: Name, to: Name, level: Knob = :unity, is_pre: Bool = false }
@@ -75,22 +79,35 @@ pub fn Model.apply(edit self, step: Step) {
       @links.retain(link => (link.from, link.to) != (from, to))
       @links.push(Link { from, to, level, is_pre })
     }
-    :unroute(from, to) => {
-      @script += "unroute {from} {to}\n"
-      if not @is_linked(from, to) { return @refuse() }
+    :send_level(from, to, level) => {
+      @script += "send {from} {to} {level.typed}\n"
+      if not @may_link(from, to) { return @refuse() }
+      is_pre = @links.any(link => link.from == from and link.to == to and link.is_pre)
       @links.retain(link => (link.from, link.to) != (from, to))
+      @links.push(Link { from, to, level, is_pre })
     }
+    :unroute(from, to) => @unroute(from, [to])
+    :unroute_two(from, first, second) => @unroute(from, [first, second])
+    :unroute_all(from) => @unroute(from, @order.filter(to => @is_linked(from, to)))
+    :delete_but_keep(name) => if @is_bus_in_use(name) { @script += "delete {name}\nno\n" }
     :delete_and_add(name) => {
       @script += "delete {name}\n"
-      if name.kind != "track" and @links.any(link => link.from == name or link.to == name) {
-        @script += "yes\n"
-      }
-
+      if @is_bus_in_use(name) { @script += "yes\n" }
       @links.retain(link => link.from != name and link.to != name)
       @order.retain(other => other != name)
       @add(name)
     }
   }
+}
+
+fn Model.unroute(edit self, from: Name, buses: [Name]) {
+  @script += "unroute {from} {buses.map(bus => bus.name).join(" ")}\n"
+  if buses.is_empty() or not buses.all(to => @is_linked(from, to)) { return @refuse() }
+  @links.retain(link => link.from != from or not buses.has(link.to))
+}
+
+fn Model.is_bus_in_use(self, name: Name) -> Bool {
+  name.kind != "track" and @links.any(link => link.from == name or link.to == name)
 }
 
 fn Model.refuse(edit self) { @refused_lines.push(@script.count("\n")) }
@@ -154,4 +171,32 @@ fn cells(paths: [(Text, F64)]) -> Text {
   for (_, db) in heard { amplitude += F64(10).pow(db / 20.0) }
   lines = heard.map(((path, db)) => "{path} ({signed(db)} dB)")
   "{signed(20.0 * amplitude.log10()).pad_start(7)} dB  {lines.join("\n" + " ".repeat(20))}"
+}
+
+// Returns what `show` should print. It has the settings that no gain reveals.
+pub fn Model.plan(self) -> Text {
+  var text = ""
+  for at, name in @order {
+    if at == 0 or @order[at - 1].kind != name.kind { text += "\nadd {name.kind}" }
+    text += " {name}"
+  }
+
+  for name in @order {
+    if @faders[name] != :unity { text += "\nfader {name} {@faders[name].typed}" }
+    if @muted.has(name) { text += "\nmute {name}" }
+    var routed = "", sends = ""
+    for bus in @order {
+      link = @links.first_where(link => link.from == name and link.to == bus) else continue
+      if link.level == :unity and not link.is_pre {
+        routed += " {bus}"
+      } else {
+        sends += "\nsend {name} {bus} {link.level.typed} {if link.is_pre { "pre" } else { "post" }}"
+      }
+    }
+
+    if routed != "" { text += "\nroute {name}{routed}" }
+    text += sends
+  }
+
+  "{text.trim_start()}\n"
 }
