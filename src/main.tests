@@ -99,6 +99,32 @@ test "with no answer the bus is kept, and the next command isn't lost" with scen
   })
 }
 
+test "in a script, only a whole yes or no is an answer" with scenarios {
+  (answer, reply) = each(
+    ("y", "deleted Drums\n"),
+    (" YES ", "deleted Drums\n"),
+    ("no", "kept Drums\n"),
+    ("N", "kept Drums\n"),
+    ("", ""),
+    ("# yes", ""),
+    ("yes no", ""),
+    ("yesterday", ""),
+  )
+  with_tool(() => {
+    ran = plan(routed + "delete Drums\n{answer}\n")
+    expect ran.stdout == asked + reply
+    expect ran.exit_code == if reply == "" { 1 } else { 0 }
+  })
+}
+
+test "a yes in a paste doesn't answer a question that hasn't been asked" with scenarios {
+  with_tool(() => {
+    app = start_at_prompt()
+    press(app, "\u{1b}[200~{routed}delete Drums\nyes\n\u{1b}[201~\r", "its routes? [y/N]")
+    press(app, "\r", "kept Drums\nrefused: there's no command \"yes\"; try help\nmix>")
+  })
+}
+
 test "a track or an unused bus is deleted with no question" with scenarios {
   with_tool(() => {
     expect plan("route Kick Drums\ndelete Kick\ndelete Drums")
@@ -214,6 +240,58 @@ test "ticks add and remove routes, and a send that stays ticked keeps its level"
     press(app, "route Kick\r", "Mains (main)")
     press(app, " {down} {down}{down} \r", "Kick no longer feeds Drums\nKick -> Band\n")
     press(app, "show\r", setup + "route Kick Band Mains\nsend Kick Wedge -6 pre\nmix>")
+  })
+}
+
+test "a source feeds just the buses that end up ticked" (
+  is_group: Bool,
+  had: [Bool; 4],
+  ticked: [Bool; 4],
+) with scenarios {
+  // A bus isn't in its own list, which moves the later ones up.
+  source = if is_group { "Band" } else { "Kick" }
+  buses = ["Drums", "Band", "Wedge", "Mains"].filter(bus => bus != source)
+  var keys = "", added = "", kept = ""
+  with_tool(() => {
+    app = start_at_prompt()
+    for at, bus in buses {
+      if had[at] {
+        press(app, "send {source} {bus} -6 pre\r", "]-> {bus}\nmix>")
+      }
+
+      keys += if had[at] == ticked[at] { down } else { " {down}" }
+      if ticked[at] and had[at] { kept += "send {source} {bus} -6 pre\n" }
+      if ticked[at] and not had[at] { added += " {bus}" }
+    }
+
+    press(app, "route {source}\r", "Mains (main)")
+    app.type_text("{keys}\r")
+    press(
+      app,
+      "show\r",
+      "{setup}{if added == "" { "" } else { "route {source}{added}\n" }}{kept}mix>",
+    )
+  })
+}
+
+test "each bus that's unticked is reported" with scenarios {
+  with_tool(() => {
+    app = start_at_prompt()
+    press(app, "route Kick Drums Band Wedge\r", "Kick -> Wedge\nmix>")
+    press(app, "route Kick\r", "Mains (main)")
+    press(
+      app,
+      " {down}{down} \r",
+      "Kick no longer feeds Drums\nKick no longer feeds Wedge\nKick -> Band\nmix>",
+    )
+  })
+}
+
+test "there's no list if there's no other bus" with scenarios {
+  with_tool(() => {
+    app = start_at_prompt()
+    press(app, "delete Drums\rdelete Band\rdelete Wedge\r", "deleted Wedge\nmix>")
+    press(app, "route Mains\r", "refused: there's no bus to route to; add one first\nmix>")
   })
 }
 
