@@ -2,6 +2,7 @@ test "levels are read as engineers write them" {
   expect parse("-6") == :db(-6)
   expect parse("+2.5dB") == :db(2.5)
   expect parse("-0.25") == :db(-0.25)
+  expect parse("-1000") == :db(-1000) and parse("+1000") == :db(1000)
   expect parse("-0") == unity
   expect parse("1e2") == :db(100)
   expect parse(each("-inf", "-INF", "-∞", "-infdB", "off")) == :off

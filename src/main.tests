@@ -62,6 +62,58 @@ test "a refusal gives its line, and later lines still run" with scenarios {
   })
 }
 
+test "blank lines and comments are passed over, and still count as lines" with scenarios {
+  with_tool(() => {
+    expect plan("\n# mute Band\nunmute Kick\nmute") == CommandResult {
+      exit_code: 1,
+      stdout: "Kick unmuted\n",
+      stderr: "line 8: usage: mute NAME\n",
+    }
+  })
+}
+
+test "replies, questions and loops name every strip that's involved" with scenarios {
+  commands = """
+    add group X Y Z
+    route Band X
+    route Kick X
+    route Drums X
+    route X Z Y
+    route Y Band
+    delete X
+    no
+    unroute X Z Y
+    """
+  stdout = """
+    added group X, Y, Z
+    Band -> X
+    Kick -> X
+    Drums -> X
+    X -> Z
+    X -> Y
+    X is fed by Kick, Drums, Band and feeds Y, Z. Delete it and its routes? [yes/no]
+    kept X
+    X no longer feeds Z
+    X no longer feeds Y
+
+    """
+  stderr = "line 10: that would make a loop: Y -> Band -> X -> Y\n"
+  with_tool(() => {
+    expect plan(commands) == CommandResult { exit_code: 1, stdout, stderr }
+  })
+}
+
+fn unrouted_table(output: Str) -> Text { "{output}\n  Kick     -inf dB  not routed\n" }
+
+test "gains prints every output, or just those named" with scenarios {
+  (wedge, mains, ears) =
+    (unrouted_table("Wedge (aux)"), unrouted_table("Mains (main)"), unrouted_table("Ears (aux)"))
+  with_tool(() => {
+    expect plan("add aux Ears\ngains").stdout == "added aux Ears\n{wedge}{mains}{ears}"
+    expect plan("add aux Ears\ngains Ears Wedge").stdout == "added aux Ears\n{ears}{wedge}"
+  })
+}
+
 test "quit, help and an empty desk" with scenarios {
   with_tool(() => {
     expect plan("quit\nnonsense") == CommandResult {}
@@ -216,6 +268,15 @@ test "Tab completes names, and leaving prints the plan" with scenarios {
     press(app, "route Band Band\r", "refused: that would make a loop: Band -> Band\nmix>")
     press(app, "delete Kick\u{3}mute Band\r", "Band muted\nmix>")
     press(app, "\u{4}", setup + "send Kick Wedge -6 pre\nmute Band")
+    expect app.wait_for_exit(1s) == 0
+  })
+}
+
+test "quit prints the plan too, and a mistyped line hasn't changed it" with scenarios {
+  with_tool(() => {
+    app = start_at_prompt()
+    press(app, "mute Kick Band\r", "refused: usage: mute NAME\nmix>")
+    press(app, "quit\r", "paste these lines at the prompt.\n{setup.trim_end()}")
     expect app.wait_for_exit(1s) == 0
   })
 }

@@ -22,6 +22,19 @@ test "every track has a gain, with its paths or the reason that there's none" {
     """
 }
 
+test "paths line up after a name that has more bytes than columns" {
+  var desk = Desk.new()
+  desk.add(:track, ["Flöte"])
+  desk.add(:main, ["A", "B"])
+  connect(edit desk, "Flöte", "A B")
+  connect(edit desk, "A", "B")
+  expect gains_text(desk, "B") == """
+    B (main)
+      Flöte    +6.02 dB  Flöte -> A -> B (0.00 dB)
+                         Flöte -> B (0.00 dB)
+    """
+}
+
 test "an output says if it's muted, or if there are no tracks" {
   var desk = Desk.new()
   desk.add(:aux, ["Wedge"])

@@ -12,3 +12,9 @@ diff - err <<END
 line 1: the line isn't UTF-8
 line 3: that would make a loop: A -> A
 END
+
+# Input that can't be read, since it's a folder.
+code=0
+"$PROGRAM" < . > out 2> err || code=$?
+[ "$code" = 2 ]
+grep -q '^mixbus: ' err
