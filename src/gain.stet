@@ -139,8 +139,6 @@ pub proof fn other_paths_ignore_the_fader(
     is_cut(now, path, at) == is_cut(was, path, at)
       and hundredths_added(now, path, at) == hundredths_added(was, path, at)
   }
-
-  sums_differ_at(was, now, path, 0, path.size)
 }
 
 // A path that leaves a strip after its fader moves by just as much as that fader does.
@@ -163,7 +161,6 @@ pub proof fn a_path_follows_its_fader(
       prove not routing.is_loop(was.routes, path[min(at, other)..max(at, other) + 1])
     }
 
-    prove every other in 0..path.size { not is_cut(now, path, other) }
     sums_differ_at(was, now, path, at, path.size)
   }
 }

@@ -11,6 +11,7 @@ type Heard { total: F64, onward: List<StripId> }
 
 type HeardStrips = Map<StripId, Heard>
 
+// `desk` is the one that it was worked out from. Only claims read it.
 pub type Mix {
   pub readonly desk: ProofOnly<Desk>,
   pub readonly output: StripId,
@@ -51,7 +52,7 @@ spec fn sum_by(desk: Desk, heard: HeardStrips, source: StripId, buses: [StripId]
   bus = try buses.last()
   by_bus = F64(gain.hundredths_through(desk, source, bus)) + (try heard.get(bus)).total
   others = sum_by(desk, heard, source, buses[..buses.size - 1]) else return by_bus
-  sum_amplitudes(others, by_bus)
+  100.0 * level.sum_amplitudes(others / 100.0, by_bus / 100.0)
 }
 
 // The limit on its size shows that the path is a list that the program could hold.
@@ -69,6 +70,7 @@ pub fn Mix.new(desk: Desk, output: StripId) -> Mix {
   Mix { desk: proof_only(desk), output, routed, heard: find_heard(desk, output) }
 }
 
+// Works out each strip's entry after those of the buses that it feeds.
 fn find_heard(desk: Desk, output: StripId) -> HeardStrips {
   claim every id: StripId { is_worked_out(desk, output, result, id) }
   claim every id: StripId {
@@ -97,6 +99,8 @@ fn find_heard(desk: Desk, output: StripId) -> HeardStrips {
     proof one_more_route(desk, id, entry.onward[0], output, heard.size)
     spec earlier = heard
     heard[id] = entry
+
+    // A strip comes after all of its buses, so the new entry changes no sum that's been made.
     prove every other: StripId {
       if heard.get(other) is some(kept) and other != output {
         identical(
@@ -110,19 +114,6 @@ fn find_heard(desk: Desk, output: StripId) -> HeardStrips {
   }
 
   heard
-}
-
-proof fn one_more_route(desk: Desk, source: StripId, bus: StripId, output: StripId, size: Int) {
-  require gain.is_open(desk, source, bus), has_path(desk, bus, output, size), size < 1 << 48
-  claim has_path(desk, source, output, size + 1)
-
-  prove every path: List<StripId> {
-    if gain.is_heard(desk, path, bus, output) and path.size <= size {
-      has_path(desk, source, output, size + 1)
-    }
-  } by {
-    prove gain.is_heard(desk, [source] + path, source, output)
-  }
 }
 
 // Sums a strip's routes to the buses that are heard. Returns none if they're all silent.
@@ -205,4 +196,18 @@ proof fn same_sum(desk: Desk, a: HeardStrips, b: HeardStrips, source: StripId, b
   claim identical(sum_by(desk, a, source, buses), sum_by(desk, b, source, buses))
 
   if buses.size > 0 { same_sum(desk, a, b, source, buses[..buses.size - 1]) }
+}
+
+// An open route to a bus that has a heard path makes a heard path too.
+proof fn one_more_route(desk: Desk, source: StripId, bus: StripId, output: StripId, size: Int) {
+  require gain.is_open(desk, source, bus), has_path(desk, bus, output, size), size < 1 << 48
+  claim has_path(desk, source, output, size + 1)
+
+  prove every path: List<StripId> {
+    if gain.is_heard(desk, path, bus, output) and path.size <= size {
+      has_path(desk, source, output, size + 1)
+    }
+  } by {
+    prove gain.is_heard(desk, [source] + path, source, output)
+  }
 }

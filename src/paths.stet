@@ -16,6 +16,8 @@ pub type Paths {
 }
   claim is_walk(@mix, @source, @current, @waiting)
 
+// True if each branch leaves the current path, and no two are alike, so no path takes two of them.
+// The deepest are last, so that taking one doesn't cut off the way to the others.
 spec fn is_walk(mix: Mix, source: StripId, current: [StripId], waiting: [Branch]) -> Bool {
   is_start(mix, source, current)
     and (every branch in waiting { is_branch(mix, source, current, branch) })
@@ -91,7 +93,6 @@ pub fn Paths.advance(edit self) -> Bool {
   }
 
   while not @waiting.is_empty() {
-    invariant is_walk(@mix, @source, @current, @waiting)
     invariant every path: List<StripId> {
       is_waiting(@mix, @source, @current, @waiting, path) == (old self).is_ahead(path)
     }
@@ -123,15 +124,7 @@ fn take_branch(
   current.push(branch.id)
   spec earlier = waiting
   buses = mix.onward_from(branch.id)
-  for at, bus in reverse buses {
-    invariant is_walk(mix, source, current, waiting)
-    invariant every other: Branch {
-      waiting.has(other)
-        == (earlier.has(other) or (other.depth == current.size and buses[at..].has(other.id)))
-    }
-
-    waiting.push(Branch { depth: current.size, id: bus })
-  }
+  for bus in reverse buses { waiting.push(Branch { depth: current.size, id: bus }) }
 
   // The paths that took this branch now take one of the new ones, unless it ends at the output.
   prove every path: List<StripId> {
@@ -144,9 +137,6 @@ fn take_branch(
     }
   } by {
     goes_on(mix, source, path, branch.depth)
-    prove if branch.id != mix.output {
-      takes(path, current, Branch { depth: current.size, id: path[current.size] })
-    }
   }
 
   // The earlier branches leave the part of the path that's unchanged.

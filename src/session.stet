@@ -12,6 +12,8 @@ pub type Next = go_on | quit
 pub fn run_line(edit desk: Desk, edit input: Input, line: [u8]) -> Next {
   // A command that's refused leaves the desk as it was.
   claim if fails { identical(desk, old desk) }
+
+  // Any other line does just what it was read as.
   claim if succeeds {
     any command.parse(_, _) returned read_as {
       if read_as is some(parsed) {
@@ -145,6 +147,8 @@ fn tick_buses(edit desk: Desk, input: Input, source: StripId) {
   }
 
   ticked = positions.map(at => buses[at])
+
+  // allow(slow-guard): it looks up each ticked bus once.
   desk.connect_only(source, ticked)
   print_unrouted(desk, source, had.filter(bus => not ticked.has(bus)))
   print_routes(desk, source, ticked)
