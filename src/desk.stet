@@ -169,7 +169,7 @@ pub fn Desk.buses_of(self, id: StripId) -> List<StripId> {
 }
 
 // Routes `source` to all of the buses, or to none. A route that's there already keeps its settings.
-pub fn Desk.connect(edit self, source: StripId, buses: [StripId]) {
+pub fn Desk.connect(edit self, source: StripId, buses: [StripId]) fails Refusal | Feedback {
   require @strips.has(source), buses.all(bus => @strips.has(bus))
   claim if fails { identical(self, old self) }
   claim if fails Refusal(refusal) { is_a_track_among(old self, refusal, buses) }
@@ -189,7 +189,7 @@ spec fn is_a_track_among(desk: Desk, refusal: Refusal, buses: [StripId]) -> Bool
 }
 
 // Like `connect`, but also removes the source's routes to any other buses.
-pub fn Desk.connect_only(edit self, source: StripId, buses: [StripId]) {
+pub fn Desk.connect_only(edit self, source: StripId, buses: [StripId]) fails Refusal | Feedback {
   require @strips.has(source), buses.all(bus => @strips.has(bus))
   claim if fails { identical(self, old self) }
   claim if fails Refusal(refusal) { is_a_track_among(old self, refusal, buses) }
@@ -203,7 +203,7 @@ pub fn Desk.connect_only(edit self, source: StripId, buses: [StripId]) {
 }
 
 // Sets the level and the tap of a route, and adds the route if it's new.
-pub fn Desk.send(edit self, source: StripId, bus: StripId, route: Route) {
+pub fn Desk.send(edit self, source: StripId, bus: StripId, route: Route) fails Refusal | Feedback {
   require @strips.has(source), @strips.has(bus)
   claim if fails { identical(self, old self) }
   claim if fails Refusal(refusal) { is_a_track_among(old self, refusal, [bus]) }

@@ -38,6 +38,9 @@ pub fn run_line(edit desk: Desk, edit input: Input, line: [u8]) -> Next {
 fn run(edit desk: Desk, edit input: Input, parsed: Command) -> Next {
   claim if fails { identical(desk, old desk) }
   claim if succeeds { is_carried_out(parsed, old desk, desk) }
+  claim if succeeds and parsed is :delete(id) {
+    not desk.strips.has(id) or Input.confirm returned false
+  }
 
   // A bus that has a route in or out is only deleted after a yes.
   claim before Desk.remove(was, id) {
