@@ -1,4 +1,5 @@
 // These tests run the real main on a simulated machine, first in a pipe and then on a terminal.
+import unix
 import extra/tui
 import server/scenarios { CommandResult, HostProcess, becomes_true, run_command, start_command }
 import ./model { Model, Step }
@@ -278,6 +279,20 @@ test "quit prints the plan too, and a mistyped line hasn't changed it" with scen
     press(app, "mute Kick Band\r", "refused: usage: mute NAME\nmix>")
     press(app, "quit\r", "paste these lines at the prompt.\n{setup.trim_end()}")
     expect app.wait_for_exit(1s) == 0
+  })
+}
+
+test "a signal that ends any question still prints the plan" with scenarios {
+  (keys, question) =
+    each(("mute Ki", "mute Ki"), ("route Kick\r", "Mains (main)"), ("delete Drums\r", "[y/N]"))
+  signal: unix.SignalKind = each(:int, :term)
+  with_tool(() => {
+    app = start_at_prompt()
+    press(app, "route Kick Drums\r", "Kick -> Drums\nmix>")
+    press(app, keys, question)
+    app.signal(signal)
+    expect app.wait_for_exit(1s) == signal.exit_code()
+    expect screen(app).contains("paste these lines at the prompt.\n{setup}route Kick Drums")
   })
 }
 

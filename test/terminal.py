@@ -9,32 +9,42 @@ import time
 
 CTRL_C, CTRL_D = "\x03", "\x04"
 FAREWELL = "# To carry on another time, paste these lines at the prompt.\n"
+STOPPED = "# stopped by Ctrl-C, so that's incomplete\n"
 
 # Each subgroup feeds all the later ones. That makes 2^40 paths, so the table of gains never ends.
-GROUPS = [f"G{n}" for n in range(40)]
-PLAN = f"add track Vox\nadd group {' '.join(GROUPS)}\nadd main PA\n" + "".join(
-    f"route {source} {' '.join(GROUPS[at:] + ['PA'])}\n"
-    for at, source in enumerate(["Vox"] + GROUPS)
-)
+# The long names make the plan several times as much as a terminal holds.
+TRACKS = [f"T{n}" for n in range(60)]
+GROUPS = [f"G{n:079}" for n in range(40)]
+PLAN = [f"add track {' '.join(TRACKS)}", f"add group {' '.join(GROUPS)}", "add main PA"]
+PLAN += [" ".join(["route", track, *GROUPS, "PA"]) for track in TRACKS]
+PLAN += [" ".join(["route", *GROUPS[at:], "PA"]) for at in range(len(GROUPS))]
 
 
 class Session:
     """The program on a terminal, with PLAN typed in."""
 
     def __init__(self, term):
-        self.unread = b""
+        self.unread, self.has_prompt = b"", term != "dumb"
         self.pid, self.terminal = pty.fork()
         if self.pid == 0:
             signal.signal(signal.SIGINT, signal.SIG_DFL)  # A background job inherits it as ignored.
             os.execve(os.environ["PROGRAM"], ["mixbus"], {**os.environ, "TERM": term})
 
-        self.wait_for("mix>")
-        self.type(f"\x1b[200~{PLAN}\x1b[201~\r")
-        self.wait_for("G39 -> PA\n")
-        self.wait_for("mix>")
+        self.wait_for_prompt()
+        for line in PLAN:
+            self.paste(line)
+            self.wait_for("added" if line.startswith("add") else "-> PA\n")
+            self.wait_for_prompt()
 
     def type(self, keys):
         os.write(self.terminal, keys.encode())
+
+    def paste(self, lines):
+        self.type(f"\x1b[200~{lines}\x1b[201~\r" if self.has_prompt else f"{lines}\r")
+
+    def wait_for_prompt(self):
+        if self.has_prompt:
+            self.wait_for("mix>")
 
     def read_more(self, deadline):
         """Returns False once the program has closed the terminal."""
@@ -55,20 +65,85 @@ class Session:
 
         self.unread = self.unread.partition(text.encode())[2]
 
-    def expect_plan_and_exit(self, code):
+    def expect_plan_and_exit(self):
         deadline = time.monotonic() + 60
         while self.read_more(deadline):
             pass
 
-        assert FAREWELL + PLAN in self.unread.decode(), f"the plan was lost: {self.unread[-300:]}"
-        assert os.waitstatus_to_exitcode(os.waitpid(self.pid, 0)[1]) == code
+        last_words = self.unread.decode().rpartition(FAREWELL)[2]
+        assert last_words.splitlines() == PLAN, f"the plan was lost: {self.unread[-300:]}"
+        assert os.waitpid(self.pid, 0)[1] == 0
         os.close(self.terminal)
 
 
-session = Session("xterm")
-session.type("gains\r")
-session.wait_for("PA (main)\n")
-session.type(CTRL_C)
-session.wait_for("mix>")
-session.type(CTRL_D)
-session.expect_plan_and_exit(0)
+def ctrl_d(session):
+    session.type(CTRL_D)
+
+
+def ctrl_c_in_a_line(session):
+    session.type("z")
+    session.wait_for("z")
+    session.type(CTRL_C)
+    session.wait_for("^C")
+    session.wait_for_prompt()
+    session.paste("quit")
+
+
+def stop_printing(session, command, first_words):
+    session.paste(command)
+    session.wait_for(first_words)
+    session.type(CTRL_C)
+    session.wait_for(STOPPED)
+
+
+def ctrl_c_in_the_gains(session):
+    stop_printing(session, "gains", "PA (main)")
+    session.wait_for_prompt()
+    session.type(CTRL_D)
+
+
+def ctrl_c_in_show(session):
+    stop_printing(session, "show", "add track")
+    session.wait_for_prompt()
+    session.paste("quit")
+
+
+def ctrl_c_in_the_last_plan(session):
+    stop_printing(session, "quit", FAREWELL)
+
+
+def ctrl_c_in_the_replies_to_a_paste(session):
+    session.paste("\r".join(["help"] * 400))
+    session.wait_for("list the commands")
+    session.type(CTRL_C)
+    session.wait_for_prompt()
+    session.paste("unmute PA")
+    session.wait_for("PA unmuted")
+    session.wait_for_prompt()
+
+    # That Ctrl-C doesn't stop a later command.
+    session.paste("show")
+    session.wait_for("\n".join(PLAN))
+    session.wait_for_prompt()
+    session.paste("quit")
+
+
+# Wherever Ctrl-C is pressed, and however the session is left, it ends with the whole plan.
+failures = []
+for term in ["xterm", "dumb"]:
+    for leave in [
+        ctrl_d,
+        ctrl_c_in_a_line,
+        ctrl_c_in_the_gains,
+        ctrl_c_in_show,
+        ctrl_c_in_the_last_plan,
+        ctrl_c_in_the_replies_to_a_paste,
+    ]:
+        try:
+            session = Session(term)
+            leave(session)
+            session.expect_plan_and_exit()
+        except (AssertionError, OSError) as error:
+            failures.append(f"{term}, {leave.__name__}: {error}")
+
+assert not failures, "\n".join(failures)
