@@ -2,7 +2,7 @@
 
 ## Open questions
 - Should a plan be saved in a file? SPEC.md doesn't ask for one, so the program touches no files.
-  A plan is lost if the program is killed, or by Ctrl-C in the middle of a long table of gains.
+  A plan is lost if the program is killed, or its terminal is closed.
 - Does muting a channel also cut its pre-fader sends? Desks differ. Here it does, since SPEC.md says
   that a muted element contributes nothing downstream.
 - Should some kinds of route be refused? SPEC.md names the usual ones. Here anything may feed any
@@ -18,6 +18,7 @@
 5. Nothing is heard through a muted channel or bus, or through a send at minus infinity.
 6. A bus that others depend on is never deleted until I say yes.
 7. Deleting something takes its own routes with it, and leaves every other route as it was.
+8. Ctrl-C never loses a plan that I typed, and leaving prints the whole of it.
 
 ## Other rules
 - A name is one word with no control characters. Case doesn't matter, and no two tracks or buses
@@ -34,5 +35,9 @@
   aren't listed, and all the others are, however many there are.
 - At the prompt, Enter by itself or Ctrl-C answers a question with no, and Esc or Ctrl-C leaves the
   list of buses with nothing changed. Refusals there don't affect the exit code.
+- Output that Ctrl-C stopped ends with a line that says it's incomplete. The plan that's printed on
+  leaving then starts again, and the rest of a paste still runs. Ctrl-C ends a script as usual.
+- A dumb terminal has no prompt, and is read as a script is. But Ctrl-C doesn't end the program
+  there, and leaving prints the plan.
 - In a script, a question that isn't followed by `yes` or `no` (or `y` or `n`) refuses the deletion,
   and the next line is run as a command. `route` with no buses is refused.

@@ -7,8 +7,10 @@ import ./command { Refused }
 import ./completion
 import ./desk { Desk }
 
+// A dumb terminal has someone typing at it, but no prompt.
 // `unread` holds the later lines of a paste, or a line that was read as an answer but wasn't one.
 pub unique type Input {
+  pub readonly is_typed: Bool,
   pub readonly has_prompt: Bool,
   editor: prompt.Input,
   reader: io.Reader,
@@ -17,11 +19,17 @@ pub unique type Input {
 }
 
 pub fn Input.new() -> Input {
-  Input { has_prompt: can_prompt(), editor: prompt.Input.new("mix> ", []), reader: io.stdin() }
+  is_typed = Terminal.is_terminal(:input)
+  Input {
+    is_typed,
+    has_prompt: is_typed and can_prompt(),
+    editor: prompt.Input.new("mix> ", []),
+    reader: io.stdin(),
+  }
 }
 
 fn can_prompt() -> Bool {
-  Terminal.is_terminal(:input) and (terminal.prompt(_ => true) catch NoTerminal(_) { false })
+  terminal.prompt(_ => true) catch NoTerminal(_) { false }
 }
 
 // Returns none when the input has ended. The desk's names are offered as completions.

@@ -1,9 +1,11 @@
 // mixbus: plans a mixing desk's routing and gains, from commands at a prompt or in a pipe.
 import cli
 import io
+import sockets
 import ./command { Refused }
 import ./desk { Desk }
 import ./input { Input }
+import ./output
 import ./report
 import ./session
 
@@ -13,8 +15,8 @@ data Options {}
 Options is cli.Cli
 
 // Returns the exit code, which is 1 if a script had a command refused.
-fn run_commands() -> u8 {
-  var desk = Desk.new(), input = Input.new(), exit_code: u8 = 0
+fn run_commands(edit desk: Desk, edit input: Input) -> u8 {
+  var exit_code: u8 = 0
   if input.has_prompt {
     Console.print("Type help to list the commands. Tab completes names.")
   }
@@ -34,16 +36,41 @@ fn run_commands() -> u8 {
     if next is :quit { break }
   }
 
-  // Nothing is saved, so a stray Ctrl-D would otherwise lose an evening's work.
-  if input.has_prompt and not desk.ids().is_empty() {
-    Console.print("# To carry on another time, paste these lines at the prompt.")
-    report.plan(desk, line => Console.print(line))
-  }
-
   exit_code
+}
+
+// Nothing is saved, so a stray Ctrl-C or Ctrl-D would otherwise lose an evening's work.
+fn run_typed_commands(edit desk: Desk, edit input: Input) -> u8 {
+  sockets.ignore_signals([:int], () => {
+    exit_code = run_commands(edit desk, edit input) catch e {
+      print_last_plan(desk)
+      fail e
+    }
+
+    print_last_plan(desk)
+    exit_code
+  })
+}
+
+// This is the only copy, so it starts again if Ctrl-C cuts it short.
+fn print_last_plan(desk: Desk) {
+  if desk.ids().is_empty() { return }
+  loop {
+    Console.print("# To carry on another time, paste these lines at the prompt.")
+    if output.print_lines(is_typed: true, print => report.plan(desk, print)) { return }
+  }
+}
+
+fn run() -> u8 {
+  var desk = Desk.new(), input = Input.new()
+  if input.is_typed {
+    run_typed_commands(edit desk, edit input)
+  } else {
+    run_commands(edit desk, edit input)
+  }
 }
 
 fn main() -> u8 {
   _ = cli.read<Options>("mixbus") catch e { return cli.report(e) }
-  run_commands() catch e { io.report(2, "mixbus: {e}") }
+  run() catch e { io.report(2, "mixbus: {e}") }
 }

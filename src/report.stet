@@ -1,5 +1,5 @@
 // The table of gains, and the plan. They're printed a line at a time, since a desk can have very
-// many paths.
+// many paths, and `print` can stop them by failing.
 import unicode
 import ./desk { Desk, StripId }
 import ./gain
@@ -11,7 +11,7 @@ import ./routing
 const gain_width = 7
 
 // Prints each output's gain from every track, and beside it the paths that produce it.
-pub fn gains(desk: Desk, outputs: [StripId], print: fn(Str)) {
+pub fn gains<E>(desk: Desk, outputs: [StripId], print: fn(Str) fails E) {
   tracks = desk.ids().filter(id => not desk.strips.at(id).kind.is_bus)
   name_width = tracks.map(id => unicode.display_width(desk.name_of(id))).max() else 0
   for output in outputs {
@@ -23,16 +23,16 @@ pub fn gains(desk: Desk, outputs: [StripId], print: fn(Str)) {
   }
 }
 
-fn print_track(desk: Desk, mix: Mix, track: StripId, name_width: Int, print: fn(Str)) {
+fn print_track<E>(desk: Desk, mix: Mix, track: StripId, name_width: Int, print: fn(Str) fails E) {
   proved require identical(mix.desk, desk)
 
-  // Each path that's heard is printed once, and no other is.
+  // Each path that's heard is printed once, unless `print` fails, and no other is.
   claim before print_path(path: shown) {
     gain.is_heard(desk, shown, track, mix.output) and print_path(path: shown) never called
   }
 
   claim every heard: List<StripId> {
-    if gain.is_heard(desk, heard, track, mix.output) { print_path(path: heard) called }
+    if succeeds and gain.is_heard(desk, heard, track, mix.output) { print_path(path: heard) called }
   }
 
   total = mix.gain_from(track)
@@ -56,7 +56,7 @@ fn print_track(desk: Desk, mix: Mix, track: StripId, name_width: Int, print: fn(
   }
 }
 
-fn print_path(desk: Desk, margin: Str, path: [StripId], print: fn(Str)) {
+fn print_path<E>(desk: Desk, margin: Str, path: [StripId], print: fn(Str) fails E) {
   print("{margin}{path_text(desk, path)} ({level.format_gain(gain.along(desk, path))} dB)")
 }
 
@@ -76,7 +76,7 @@ pub fn path_text(desk: Desk, path: [StripId]) -> Text {
 }
 
 // Prints the commands that rebuild this desk from an empty one.
-pub fn plan(desk: Desk, print: fn(Str)) {
+pub fn plan<E>(desk: Desk, print: fn(Str) fails E) {
   ids = desk.ids()
   if ids.is_empty() { print("# the desk is empty") }
   for alike in ids.chunks_by(id => desk.strips.at(id).kind) {
@@ -86,7 +86,7 @@ pub fn plan(desk: Desk, print: fn(Str)) {
   for id in ids { print_settings(desk, id, print) }
 }
 
-fn print_settings(desk: Desk, id: StripId, print: fn(Str)) {
+fn print_settings<E>(desk: Desk, id: StripId, print: fn(Str) fails E) {
   strip = desk.strips.at(id)
   if strip.fader != level.unity { print("fader {strip.name} {strip.fader}") }
   if strip.is_muted { print("mute {strip.name}") }

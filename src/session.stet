@@ -4,6 +4,7 @@ import ./command { Command, Refused, Verb }
 import ./desk { Desk, Refusal, StripId, has_added, has_removed, has_set_fader, has_set_muted }
 import ./input { Input }
 import ./level { Level }
+import ./output
 import ./report
 import ./routing { Feedback, Route, Routes, Tap }
 
@@ -76,8 +77,9 @@ fn run(edit desk: Desk, edit input: Input, parsed: Command) -> Next {
     }
     :delete(id) => delete(edit desk, edit input, id)
     :gains([]) => Console.print("no outputs yet; add a main or an aux")
-    :gains(outputs) => report.gains(desk, outputs, line => Console.print(line))
-    :show => report.plan(desk, line => Console.print(line))
+    :gains(outputs) =>
+      _ = output.print_lines(input.is_typed, print => report.gains(desk, outputs, print))
+    :show => _ = output.print_lines(input.is_typed, print => report.plan(desk, print))
     :help => Console.print(help())
     :quit => return :quit
   }
