@@ -7,6 +7,12 @@
   that a muted element contributes nothing downstream.
 - Should some kinds of route be refused? SPEC.md names the usual ones. Here anything may feed any
   bus, so an aux can return to the mains, and only loops and routes into a track are refused.
+- Should a comment be allowed after a command? Here `#` starts one only at the start of a line, so
+  `add track Vox # lead singer` adds four tracks. Allowing it would rule out a name such as `#1`.
+- Should deleting a routed track ask first? SPEC.md asks that only of buses. Here a track and its
+  sends go at once, with no undo, even if a script's next line is `no`.
+- Is a bus a "source" in the table of gains? Here only tracks have rows, so a bus that no track
+  feeds, such as an effects return, isn't shown.
 
 ## Rules that must always hold
 1. My routing never has a feedback loop, and a route is only called a loop if it would make one.
