@@ -1,18 +1,8 @@
 # Notes
 
 ## Open questions
-- Should a plan be saved in a file? SPEC.md doesn't ask for one, so the program touches no files.
-  A plan is lost if the program is killed, or its terminal is closed.
-- Does muting a channel also cut its pre-fader sends? Desks differ. Here it does, since SPEC.md says
-  that a muted element contributes nothing downstream.
-- Should some kinds of route be refused? SPEC.md names the usual ones. Here anything may feed any
-  bus, so an aux can return to the mains, and only loops and routes into a track are refused.
 - Should a comment be allowed after a command? Here `#` starts one only at the start of a line, so
   `add track Vox # lead singer` adds four tracks. Allowing it would rule out a name such as `#1`.
-- Should deleting a routed track ask first? SPEC.md asks that only of buses. Here a track and its
-  sends go at once, with no undo, even if a script's next line is `no`.
-- Is a bus a "source" in the table of gains? Here only tracks have rows, so a bus that no track
-  feeds, such as an effects return, isn't shown.
 
 ## Rules that must always hold
 1. My routing never has a feedback loop, and a route is only called a loop if it would make one.
@@ -21,7 +11,8 @@
    by just as much.
 4. Gains along a path add in dB, and separate paths sum as amplitudes. Every path that's heard is
    shown, once.
-5. Nothing is heard through a muted channel or bus, or through a send at minus infinity.
+5. Nothing is heard through a muted channel or bus, even by a pre-fader send, or through a send at
+   minus infinity.
 6. A bus that others depend on is never deleted until I say yes.
 7. Deleting something takes its own routes with it, and leaves every other route as it was.
 8. Ctrl-C never loses a plan that I typed, and leaving prints the whole of it.
@@ -32,6 +23,8 @@
 - A level is `-inf` (or `off`), or from -1000 to +1000 dB in steps of 0.01, with or without `dB`
   joined on. A finer one is refused and not rounded. Summed gains are rounded to 0.01 dB.
 - An output's gain includes its own fader and mute.
+- Only tracks have rows in `gains`, since a bus that no track feeds carries no sound.
+- Anything may feed any bus, short of a loop, so an aux can return to the mains.
 - A source has at most one route to each bus, and a send is that route with a level and a tap.
   `route` and ticking leave an existing send as it is, and `send` with no tap keeps the old tap.
 - A muted or silent route still counts toward a loop, and toward a bus being in use.
@@ -47,3 +40,4 @@
   there, and leaving prints the plan.
 - In a script, a question that isn't followed by `yes` or `no` (or `y` or `n`) refuses the deletion,
   and the next line is run as a command. `route` with no buses is refused.
+- The program touches no files. A plan is lost if it's killed, or its terminal is closed.
