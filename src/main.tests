@@ -207,6 +207,120 @@ test "show prints commands that rebuild the desk" with scenarios {
   })
 }
 
+test "a note after a command adds no tracks, and isn't kept" with scenarios {
+  input = """
+    add track Vox # lead singer
+    add track Gtr # stage left
+    add main PA # house
+    route Vox PA # straight in
+    fader Vox -6 # for now
+    gains # all of them
+    show # no notes in this
+    """
+  stdout = """
+    added track Vox
+    added track Gtr
+    added main PA
+    Vox -> PA
+    Vox fader at -6 dB
+    PA (main)
+      Vox    -6.00 dB  Vox -> PA (-6.00 dB)
+      Gtr     -inf dB  not routed
+    add track Vox Gtr
+    add main PA
+    fader Vox -6
+    route Vox PA
+
+    """
+  with_tool(() => {
+    expect run_command("", input: input) == CommandResult { stdout }
+  })
+}
+
+test "a note is never taken for an operand" with scenarios {
+  input = """
+    #monitors
+    add track Vox
+    add aux Wedge Ears #
+    send Vox Wedge -3 # pre
+    route Vox Wedge\t#\tEars
+    fader Vox -10 # "was" #2 # -4
+    gains Wedge # Ears
+    quit # done
+    mute Vox
+    """
+  stdout = """
+    added track Vox
+    added aux Wedge, Ears
+    Vox -[-3 post]-> Wedge
+    Vox -[-3 post]-> Wedge
+    Vox fader at -10 dB
+    Wedge (aux)
+      Vox   -13.00 dB  Vox -[-3 post]-> Wedge (-13.00 dB)
+
+    """
+  with_tool(() => {
+    expect run_command("", input: input) == CommandResult { stdout }
+  })
+}
+
+test "a name can have a # or a quote after its first letter" with scenarios {
+  input = """
+    add track Tom#2 F# Tom12" Bob's # all four are names
+    fader F# -3 # keys
+    mute Tom#2
+    show
+    """
+  stdout = """
+    added track Tom#2, F#, Tom12", Bob's
+    F# fader at -3 dB
+    Tom#2 muted
+    add track Tom#2 F# Tom12" Bob's
+    mute Tom#2
+    fader F# -3
+
+    """
+  with_tool(() => {
+    expect run_command("", input: input) == CommandResult { stdout }
+  })
+}
+
+test "a later word that only begins with # is neither a comment nor a new name" with scenarios {
+  with_tool(() => {
+    expect run_command("", input: "add track Vox #lead singer\nshow\n") == CommandResult {
+      exit_code: 1,
+      stdout: "# the desk is empty\n",
+      stderr: "line 1: a name can't begin with #\n",
+    }
+
+    input = "add track Tom\nmute Tom #2\nfader Tom # -6\nadd track # Snare\nshow\n"
+    expect run_command("", input: input) == CommandResult {
+      exit_code: 1,
+      stdout: "added track Tom\nadd track Tom\n",
+      stderr: "line 2: usage: mute NAME\nline 3: usage: fader NAME DB\n"
+        + "line 4: usage: add track|group|aux|main NAME...\n",
+    }
+  })
+}
+
+test "an answer can have a note, but a note is no answer" with scenarios {
+  kit = "add track Kick\nadd group Drums\nroute Kick Drums\n"
+  replies = "added track Kick\nadded group Drums\nKick -> Drums\n"
+  question = "Drums is fed by Kick. Delete it and its routes? [yes/no]\n"
+  with_tool(() => {
+    answered = "delete Drums # yes\nno # yes, keep it\ndelete Drums\nyes # no kit tonight\nshow\n"
+    expect run_command("", input: kit + answered) == CommandResult {
+      stdout: "{replies}{question}kept Drums\n{question}deleted Drums\nadd track Kick\n",
+    }
+
+    expect run_command("", input: kit + "delete Drums\n# yes\nshow\n") == CommandResult {
+      exit_code: 1,
+      stdout: replies + question + kit,
+      stderr: "line 4: not done, since the next line isn't yes or no\n",
+    }
+  })
+}
+
 // Random steps seldom build long parallel paths, so some runs start with them.
 const mesh: List<Step> = [
   :route(:kick, :drums, :band),
@@ -270,6 +384,17 @@ test "Tab completes names, and leaving prints the plan" with scenarios {
     press(app, "delete Kick\u{3}mute Band\r", "Band muted\nmix>")
     press(app, "\u{4}", setup + "send Kick Wedge -6 pre\nmute Band")
     expect app.wait_for_exit(1s) == 0
+  })
+}
+
+test "a note is left out at the prompt and in a paste, and Tab offers nothing in it"
+    with scenarios {
+  with_tool(() => {
+    app = start_at_prompt()
+    press(app, "add track Vox # lead singer\r", "added track Vox\nmix>")
+    press(app, "route Vox Band # wdg\t\r", "route Vox Band # wdg\nVox -> Band\nmix>")
+    press(app, "\u{1b}[200~mute Vox # Kick\rfader Vox -6 # -3\u{1b}[201~\r", "at -6 dB\nmix>")
+    press(app, "show\r", setup + "add track Vox\nfader Vox -6\nmute Vox\nroute Vox Band\nmix>")
   })
 }
 
