@@ -19,6 +19,13 @@ test "blank lines and comments are no command" {
   expect parse(small_desk(), each("", "  ", "# mute Kick", " #note")) is none
 }
 
+test "a # that's joined to a later word starts no comment" (drawn: Text) {
+  rest = unicode.words(drawn).first() else "2"
+  expect refusal("mute Kick #{rest}") == "usage: mute NAME"
+  expect refusal("mute Kick {rest}#") == "usage: mute NAME"
+  expect refusal("add track Vox #{rest}") == "a name can't begin with #"
+}
+
 test "a mistake is explained" {
   expect refusal("solo Kick") == `there's no command "solo"; try help`
   expect refusal("fader Kick") == "usage: fader NAME DB"

@@ -28,6 +28,21 @@ test "only the word at the cursor is replaced" {
   expect complete(small_desk(), "route Flöte ma").start == "route Flöte ".size
 }
 
+test "nothing is offered inside a comment" (verb: Verb, note: Text) {
+  var desk = small_desk()
+  desk.add(:aux, ["F#"])
+  operands = each("", "Kick ", "Kick A ")
+  typed = each("#", "# ", "# m", "# {note.replace("\n", " ")}")
+  expect complete(desk, "{verb} {operands}{typed}").candidates == []
+}
+
+test "a # in a name, or a comment on an earlier line, doesn't stop completion" {
+  var desk = small_desk()
+  desk.add(:track, ["Tom#2"])
+  typed = each("mute Tom#", "mute #2", "mute Kick # for now\nmute to")
+  expect complete(desk, typed).candidates == ["Tom#2"]
+}
+
 test "any text can be completed" (verb: Verb, rest: Text) {
   typed = "{verb} {rest}"
   expect typed.slice(0, complete(small_desk(), typed).start) is not none

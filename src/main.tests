@@ -321,6 +321,127 @@ test "an answer can have a note, but a note is no answer" with scenarios {
   })
 }
 
+test "a note needn't be UTF-8, though its command has to be" with scenarios {
+  latin_1: List<u8> = [0xe9]
+  input = concat(["#", latin_1, "\nadd track Vox # Ren", latin_1, "\nadd track Ren", latin_1, " #"])
+  with_tool(() => {
+    expect run_command("", input: input) == CommandResult {
+      exit_code: 1,
+      stdout: "added track Vox\n",
+      stderr: "line 3: the line isn't UTF-8\n",
+    }
+  })
+}
+
+// Every command, both answers, an unanswered question, and lines that are blank or refused.
+const every_kind_of_line = setup + """
+  route Kick Drums Band
+  route Drums Mains
+  route Kick
+  send Kick Wedge -3
+  send Drums Wedge -6 pre
+  unroute Kick Band
+  fader Kick -10
+  fader Kick
+
+  mute Band
+  unmute Band
+  delete Drums
+
+  delete Drums
+  no
+  gains
+  gains Wedge
+  delete Drums
+  yes
+  help
+  show
+  quit
+  mute Kick
+  """
+
+table Space | text: Str {
+  plain     | " "
+  tab       | "\t"
+  no_break  | "\u{a0}"
+  wide      | "\u{3000}"
+}
+
+// Random bytes are seldom text, and seldom mean anything to a command, so a note has words too.
+type Scrap = bytes(List<u8>) | text(Text) | yes | bus | tap | mark
+data Note { before: Space, after: Space, scraps: List<Scrap> }
+
+// Returns the note from its # on.
+fn Note.bytes(self, is_on_own_line: Bool) -> List<u8> {
+  written = @scraps.flat_map(scrap => match scrap {
+    :bytes(bytes) => bytes.filter(byte => byte != '\n')
+    :text(text) => text.bytes.filter(byte => byte != '\n')
+    :yes => concat(["yes "])
+    :bus => concat(["Mains "])
+    :tap => concat(["pre "])
+    :mark => concat(["# "])
+  })
+
+  concat(["#", if is_on_own_line or written.is_empty() { "" } else { @after.text }, written])
+}
+
+test "whatever a note says, its line is read as if it ended there" (notes: [Note; 3])
+    with scenarios {
+  var bare = "", annotated = List<u8>()
+  for at, line in every_kind_of_line.lines() {
+    note = notes[at % notes.size]
+    bare += "{line}{note.before.text}\n"
+    annotated += concat([line, note.before.text, note.bytes(is_on_own_line: line == ""), "\n"])
+  }
+
+  with_tool(() => {
+    expect run_command("", input: annotated) == run_command("", input: bare)
+  })
+}
+
+// With so few letters, names often begin or end with a mark, or are nothing else.
+type Letter = mark | quote | apostrophe | x | other(Char)
+type Spelling = List<Letter> where 1 <= it.size <= 3
+
+fn spell(letters: Spelling) -> Text {
+  letters
+    .map(letter => match letter {
+      :mark => "#"
+      :quote => "\""
+      :apostrophe => "'"
+      :x => "x"
+      :other(c) => "{c}"
+    })
+    .join("")
+}
+
+test "show rebuilds the desk, whichever names were accepted" (spellings: [Spelling; 4])
+    with scenarios {
+  [a, b, bus, aux] = spellings.map(letters => spell(letters)) else panic("there are four")
+  script = """
+    {setup}add track {a}
+    add track {b}
+    add group {bus}
+    add aux {aux}
+    add aux Ears
+    fader {a} -3
+    mute {b}
+    route {a} {bus}
+    route {bus} Mains
+    route Kick {bus}
+    route Kick Mains
+    send {a} {aux} -6 pre
+
+    """
+  with_tool(() => {
+    replies = run_command("", input: script).stdout
+    shown = run_command("", input: script + "show").stdout.trim_prefix(replies)
+    gains = run_command("", input: script + "gains").stdout.trim_prefix(replies)
+    rebuilt = run_command("", input: shown + "gains\nshow")
+    expect rebuilt.exit_code == 0 and rebuilt.stdout.ends_with(gains + shown)
+  })
+}
+
 // Random steps seldom build long parallel paths, so some runs start with them.
 const mesh: List<Step> = [
   :route(:kick, :drums, :band),
