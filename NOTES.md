@@ -1,8 +1,7 @@
 # Notes
 
 ## Open questions
-- Should a comment be allowed after a command? Here `#` starts one only at the start of a line, so
-  `add track Vox # lead singer` adds four tracks. Allowing it would rule out a name such as `#1`.
+None.
 
 ## Rules that must always hold
 1. My routing never has a feedback loop, and a route is only called a loop if it would make one.
@@ -16,10 +15,12 @@
 6. A bus that others depend on is never deleted until I say yes.
 7. Deleting something takes its own routes with it, and leaves every other route as it was.
 8. Ctrl-C never loses a plan that I typed, and leaving prints the whole of it.
+9. What I write in a comment never changes my desk, or what a command does.
+10. Whatever `show` prints rebuilds the same desk, whichever names were accepted.
 
 ## Other rules
-- A name is one word with no control characters. Case doesn't matter, and no two tracks or buses
-  share a name. Part of a name is completed or suggested, but never acted on.
+- Part of a name is completed or suggested, but never acted on.
+- A line that isn't UTF-8 is refused, unless the bad bytes are all in its comment.
 - A level is `-inf` (or `off`), or from -1000 to +1000 dB in steps of 0.01, with or without `dB`
   joined on. A finer one is refused and not rounded. Summed gains are rounded to 0.01 dB.
 - An output's gain includes its own fader and mute.
@@ -34,6 +35,7 @@
   aren't listed, and all the others are, however many there are.
 - At the prompt, Enter by itself or Ctrl-C answers a question with no, and Esc or Ctrl-C leaves the
   list of buses with nothing changed. Refusals there don't affect the exit code.
+- The prompt's own question takes a bare `yes` or `no`, and goes on waiting if a comment follows it.
 - Output that Ctrl-C stopped ends with a line that says it's incomplete. The plan that's printed on
   leaving then starts again, and the rest of a paste still runs. Ctrl-C ends a script as usual.
 - A dumb terminal has no prompt, and is read as a script is. But Ctrl-C doesn't end the program

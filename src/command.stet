@@ -1,6 +1,7 @@
 // Reads a line as a command, and looks up its names on the desk.
 import unicode
 import extra/fuzzy
+import ./comment
 import ./desk { Desk, Kind, StripId }
 import ./level { Level }
 import ./routing { Tap }
@@ -38,10 +39,10 @@ pub type Command =
 pub data Refused { message: Text }
 
 // Returns none for a blank line or a comment.
-pub fn parse(desk: Desk, line: Str) -> Command? {
-  words = unicode.words(line)
+pub fn parse(desk: Desk, line: [u8]) -> Command? {
+  text = comment.strip(line).utf8() else fail Refused { message: "the line isn't UTF-8" }
+  words = unicode.words(text)
   first = try words.first()
-  if first.starts_with("#") { return none }
   verb = Verb.from_name(first.lower_ascii())
     else fail Refused { message: "there's no command \"{first}\"; try help" }
 
@@ -100,6 +101,7 @@ fn find_output(desk: Desk, name: Str) -> StripId {
 }
 
 fn parse_new_name(word: Str) -> Text {
+  if word.starts_with("#") { fail Refused { message: "a name can't begin with #" } }
   if word.chars.any(c => c.is_unsafe_to_print()) {
     fail Refused { message: "a name can't have control characters" }
   }

@@ -2,6 +2,7 @@
 import unicode
 import extra/term_ui { Completions }
 import ./command { Verb }
+import ./comment
 import ./desk { Desk, Kind }
 import ./routing { Tap }
 
@@ -15,9 +16,10 @@ pub fn complete(desk: Desk, before_cursor: Str) -> Completions {
     _ = words.pop()
   }
 
+  choices = if comment.find(line) is none { choices_after(desk, words) } else { [] }
   Completions {
     start: before_cursor.size - typed.size,
-    candidates: command.best_matches(typed, choices_after(desk, words)),
+    candidates: command.best_matches(typed, choices),
   }
 }
 

@@ -4,6 +4,7 @@ import screen_io { Interrupted, ScreenIo }
 import terminal { NoTerminal }
 import extra/prompt
 import ./command { Refused }
+import ./comment
 import ./completion
 import ./desk { Desk }
 
@@ -94,7 +95,7 @@ fn Input.confirm_by_next_line(edit self, question: Str) -> Bool {
 }
 
 fn parse_answer(line: [u8]) -> Bool? {
-  match line.utf8_lossy().trim().lower_ascii() {
+  match comment.strip(line).utf8_lossy().trim().lower_ascii() {
     "y" | "yes" => true
     "n" | "no" => false
     else => none

@@ -25,8 +25,7 @@ pub fn run_line(edit desk: Desk, edit input: Input, line: [u8]) -> Next {
     }
   }
 
-  text = line.utf8() else fail Refused { message: "the line isn't UTF-8" }
-  parsed = command.parse(desk, text) else return :go_on
+  parsed = command.parse(desk, line) else return :go_on
   run(edit desk, edit input, parsed) catch e {
     match e {
       Refusal(refusal) => fail Refused { message: explain(desk, refusal) }
