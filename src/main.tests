@@ -303,6 +303,18 @@ test "a later word that only begins with # is neither a comment nor a new name" 
   })
 }
 
+test "a name in quotes is refused, with the rest of its line" with scenarios {
+  input = "add track Kick \"Lead Vox\"\nadd aux 'Drum Fill'\nshow\n"
+  with_tool(() => {
+    expect run_command("", input: input) == CommandResult {
+      exit_code: 1,
+      stdout: "# the desk is empty\n",
+      stderr: "line 1: a name is one word, without quotes\n"
+        + "line 2: a name is one word, without quotes\n",
+    }
+  })
+}
+
 test "an answer can have a note, but a note is no answer" with scenarios {
   kit = "add track Kick\nadd group Drums\nroute Kick Drums\n"
   replies = "added track Kick\nadded group Drums\nKick -> Drums\n"
