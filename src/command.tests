@@ -37,6 +37,29 @@ test "a mistake is explained" {
   expect refusal("add track a\u{1b}[2J") == "a name can't have control characters"
 }
 
+// Keeps the characters that a name may have after its first.
+fn name_letters(drawn: Text) -> Text {
+  drawn.char_list()
+    .filter(c => not c.is_space() and not c.is_unsafe_to_print())
+    .map(c => "{c}")
+    .join("")
+}
+
+test "no quoted text becomes a name, wherever it is in an add" (kind: Kind, quoted: Text) {
+  quote = each("\"", "'")
+  (before, after) = each(("", ""), ("Kick2 ", ""), ("", " Snare"))
+  closing = each(quote, "")
+  expect refusal("add {kind} {before}{quote}{quoted}{closing}{after}")
+    == "a name is one word, without quotes"
+}
+
+test "any other word is a name, just as it's spelled" (first: Char, rest: Text) {
+  name = name_letters("{first}{each("", "#", "\"", "'")}{rest}")
+  if name.get(0) is some(byte) and byte is not '#' | '"' | '\'' {
+    expect parse(small_desk(), "add track {name}") == :add(:track, [name])
+  }
+}
+
 test "part of a name is never taken for the name" {
   expect refusal("mute MNS") == `nothing is named "MNS"; did you mean Mains?`
   expect refusal("mute Vox") == `nothing is named "Vox"`
