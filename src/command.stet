@@ -102,6 +102,10 @@ fn find_output(desk: Desk, name: Str) -> StripId {
 
 fn parse_new_name(word: Str) -> Text {
   if word.starts_with("#") { fail Refused { message: "a name can't begin with #" } }
+  if word.starts_with("\"") or word.starts_with("'") {
+    fail Refused { message: "a name is one word, without quotes" }
+  }
+
   if word.chars.any(c => c.is_unsafe_to_print()) {
     fail Refused { message: "a name can't have control characters" }
   }
