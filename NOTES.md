@@ -17,6 +17,7 @@ None.
 8. Ctrl-C never loses a plan that I typed, and leaving prints the whole of it.
 9. What I write in a comment never changes my desk, or what a command does.
 10. Whatever `show` prints rebuilds the same desk, whichever names were accepted.
+11. A script whose output Ctrl-C cut short never exits with 0.
 
 ## Other rules
 - Part of a name is completed or suggested, but never acted on.
