@@ -18,6 +18,7 @@ pub unique type Input {
   unread: Deque<List<u8>> = Deque(),
   pub readonly line_number: Int = 0,
 }
+  claim if @has_prompt { @is_typed }
 
 pub fn Input.new() -> Input {
   is_typed = Terminal.is_terminal(:input)

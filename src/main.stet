@@ -1,7 +1,7 @@
 // mixbus: plans a mixing desk's routing and gains, from commands at a prompt or in a pipe.
 import cli
 import io
-import sockets { Signals }
+import sockets
 import ./command { Refused }
 import ./desk { Desk }
 import ./input { Input }
@@ -62,10 +62,6 @@ fn print_last_plan(desk: Desk) {
 }
 
 fn run() -> u8 {
-  // Signals are only caught or ignored when someone is typing, so Ctrl-C is left to end a script.
-  claim before Signals.catch(_, _, _) { Terminal.is_terminal(:input) returned true }
-  claim before Signals.open_queue(_) { Terminal.is_terminal(:input) returned true }
-
   var desk = Desk.new(), input = Input.new()
   if input.is_typed {
     run_typed_commands(edit desk, edit input)

@@ -1,4 +1,5 @@
 // Carries out commands on the desk, and says what each one did.
+import sockets { Signals }
 import unicode
 import ./command { Command, Refused, Verb }
 import ./desk { Desk, Refusal, StripId, has_added, has_removed, has_set_fader, has_set_muted }
@@ -40,6 +41,11 @@ fn run(edit desk: Desk, edit input: Input, parsed: Command) -> Next {
   claim if succeeds { is_carried_out(parsed, old desk, desk) }
   claim if succeeds and parsed is :delete(id) {
     not desk.strips.has(id) or Input.confirm returned false
+  }
+
+  // No command in a script catches or ignores a signal, so Ctrl-C is left to end the program.
+  claim if not (old input).is_typed {
+    Signals.catch never called and Signals.open_queue never called
   }
 
   // A bus that has a route in or out is only deleted after a yes.
