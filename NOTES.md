@@ -14,10 +14,15 @@ None.
    minus infinity.
 6. A bus that others depend on is never deleted until I say yes.
 7. Deleting something takes its own routes with it, and leaves every other route as it was.
-8. Ctrl-C never loses a plan that I typed, and leaving prints the whole of it.
+8. Ctrl-C never loses a plan that I typed, and leaving prints the whole of it, unless my file holds
+   it.
 9. What I write in a comment never changes my desk, or what a command does.
 10. Whatever `show` prints rebuilds the same desk, whichever names were accepted.
 11. A script whose output Ctrl-C cut short never exits with 0.
+12. However the program ends, even if it's killed, my file opens to a whole desk: the one after the
+    last change that was acknowledged, or after the change that was under way.
+13. Saving never loses my notes, or a change that something else had already made to the file.
+14. After `undo`, `show` and `gains` print exactly what they did before that change.
 
 ## Other rules
 - Part of a name is completed or suggested, but never acted on.
@@ -40,7 +45,16 @@ None.
 - Output that Ctrl-C stopped ends with a line that says it's incomplete. The plan that's printed on
   leaving then starts again, and the rest of a paste still runs. Ctrl-C ends a script as usual.
 - A dumb terminal has no prompt, and is read as a script is. But Ctrl-C doesn't end the program
-  there, and leaving prints the plan.
+  there, and leaving prints the plan as leaving the prompt does.
 - In a script, a question that isn't followed by `yes` or `no` (or `y` or `n`) refuses the deletion,
   and the next line is run as a command. `route` with no buses is refused.
-- The program touches no files. A plan is lost if it's killed, or its terminal is closed.
+- With no FILE the program touches no files, and a plan is lost if it's killed, or its terminal is
+  closed.
+- A change is a command that leaves the desk different. Only a change is saved, can be undone, or is
+  refused because of the file. A deletion that asks is refused after its yes.
+- The file has changed if its bytes have, whatever its dates say. It still holds the plan if it
+  opens to the same desk.
+- A note keeps its bytes, even if they aren't UTF-8 or it ends in CR LF. A byte-order mark at the
+  top of the file is dropped.
+- Undoing the change that created the file leaves an empty file.
+- Undoing a round of ticks prints the command that began it, as in `undid route Kick`.
