@@ -1,6 +1,7 @@
 // Reads a line as a command, and looks up its names on the desk.
 import unicode
 import extra/fuzzy
+import ./change { Change }
 import ./comment
 import ./desk { Desk, Kind, StripId }
 import ./level { Level }
@@ -22,14 +23,8 @@ pub table Verb | operands: Str                  | summary: Str {
 }
 
 pub type Command =
-  | add(Kind, names: List<Text>)
-  | set_fader(StripId, Level)
-  | set_muted(StripId, Bool)
-  | route(source: StripId, buses: List<StripId>)
+  | change(Change)
   | tick_buses(source: StripId)
-  | send(source: StripId, bus: StripId, level: Level, tap: Tap?)
-  | unroute(source: StripId, buses: List<StripId>)
-  | delete(StripId)
   | gains(outputs: List<StripId>)
   | show
   | help
@@ -47,22 +42,28 @@ pub fn parse(desk: Desk, line: [u8]) -> Command? {
     else fail Refused { message: "there's no command \"{first}\"; try help" }
 
   match (verb, words[1..]) {
-    (:add, [kind, _, ..]) => :add(parse_kind(kind), words[2..].map(word => parse_new_name(word)))
-    (:fader, [name, db]) => :set_fader(find(desk, name), parse_level(db))
-    (:mute, [name]) => :set_muted(find(desk, name), true)
-    (:unmute, [name]) => :set_muted(find(desk, name), false)
     (:route, [source]) => :tick_buses(find(desk, source))
-    (:route, [source, _, ..]) => :route(find(desk, source), find_all(desk, words[2..]))
-    (:send, [source, bus, db]) => :send(find(desk, source), find(desk, bus), parse_level(db), none)
-    (:send, [source, bus, db, tap]) =>
-      :send(find(desk, source), find(desk, bus), parse_level(db), parse_tap(tap))
-    (:unroute, [source, _, ..]) => :unroute(find(desk, source), find_all(desk, words[2..]))
-    (:delete, [name]) => :delete(find(desk, name))
     (:gains, []) => :gains(desk.outputs())
     (:gains, _) => :gains(words[1..].map(name => find_output(desk, name)))
     (:show, []) => :show
     (:help, []) => :help
     (:quit, []) => :quit
+    else => :change(parse_change(desk, verb, words[1..]))
+  }
+}
+
+fn parse_change(desk: Desk, verb: Verb, operands: [Str]) -> Change {
+  match (verb, operands) {
+    (:add, [kind, _, ..]) => :add(parse_kind(kind), operands[1..].map(word => parse_new_name(word)))
+    (:fader, [name, db]) => :set_fader(find(desk, name), parse_level(db))
+    (:mute, [name]) => :set_muted(find(desk, name), true)
+    (:unmute, [name]) => :set_muted(find(desk, name), false)
+    (:route, [source, _, ..]) => :route(find(desk, source), find_all(desk, operands[1..]))
+    (:send, [source, bus, db]) => :send(find(desk, source), find(desk, bus), parse_level(db), none)
+    (:send, [source, bus, db, tap]) =>
+      :send(find(desk, source), find(desk, bus), parse_level(db), parse_tap(tap))
+    (:unroute, [source, _, ..]) => :unroute(find(desk, source), find_all(desk, operands[1..]))
+    (:delete, [name]) => :delete(find(desk, name))
     else => fail Refused { message: "usage: {verb.usage()}" }
   }
 }

@@ -9,9 +9,9 @@ fn refusal(line: Str) -> Text {
 test "words are read in any case and with any spacing" {
   desk = small_desk()
   expect parse(desk, " SEND\tkick  a -6dB Pre ")
-    == :send(id(desk, "Kick"), id(desk, "A"), :db(-6), :pre)
-  expect parse(desk, "add Aux Wedge IEM") == :add(:aux, ["Wedge", "IEM"])
-  expect parse(desk, "route Kick B A b") == :route(id(desk, "Kick"), ids(desk, "B A"))
+    == :change(:send(id(desk, "Kick"), id(desk, "A"), :db(-6), :pre))
+  expect parse(desk, "add Aux Wedge IEM") == :change(:add(:aux, ["Wedge", "IEM"]))
+  expect parse(desk, "route Kick B A b") == :change(:route(id(desk, "Kick"), ids(desk, "B A")))
   expect parse(desk, "gains") == :gains(ids(desk, "Mains"))
 }
 
@@ -56,7 +56,7 @@ test "no quoted text becomes a name, wherever it is in an add" (kind: Kind, quot
 test "any other word is a name, just as it's spelled" (first: Char, rest: Text) {
   name = name_letters("{first}{each("", "#", "\"", "'")}{rest}")
   if name.get(0) is some(byte) and byte is not '#' | '"' | '\'' {
-    expect parse(small_desk(), "add track {name}") == :add(:track, [name])
+    expect parse(small_desk(), "add track {name}") == :change(:add(:track, [name]))
   }
 }
 

@@ -1,13 +1,13 @@
 // Carries out commands on the desk, and says what each one did.
 import sockets { Signals }
 import unicode
+import ./change { Change }
 import ./command { Command, Refused, Verb }
-import ./desk { Desk, Refusal, StripId, has_added, has_removed, has_set_fader, has_set_muted }
+import ./desk { Desk, StripId, has_removed }
 import ./input { Input }
-import ./level { Level }
 import ./output
 import ./report
-import ./routing { Feedback, Route, Routes, Tap }
+import ./routing { Routes }
 
 pub type Next = go_on | quit
 
@@ -27,19 +27,13 @@ pub fn run_line(edit desk: Desk, edit input: Input, line: [u8]) -> Next {
   }
 
   parsed = command.parse(desk, line) else return :go_on
-  run(edit desk, edit input, parsed) catch e {
-    match e {
-      Refusal(refusal) => fail Refused { message: explain(desk, refusal) }
-      Feedback(feedback) => fail Refused { message: explain_loop(desk, feedback.chain) }
-      else => fail e
-    }
-  }
+  run(edit desk, edit input, parsed)
 }
 
 fn run(edit desk: Desk, edit input: Input, parsed: Command) -> Next {
   claim if fails { identical(desk, old desk) }
   claim if succeeds { is_carried_out(parsed, old desk, desk) }
-  claim if succeeds and parsed is :delete(id) {
+  claim if succeeds and parsed is :change(:delete(id)) {
     not desk.strips.has(id) or Input.confirm returned false
   }
 
@@ -58,29 +52,9 @@ fn run(edit desk: Desk, edit input: Input, parsed: Command) -> Next {
   }
 
   match parsed {
-    :add(kind, names) => {
-      desk.add(kind, names)
-      Console.print("added {kind} {names.join(", ")}")
-    }
-    :set_fader(id, fader) => {
-      desk.set_fader(id, fader)
-      Console.print("{desk.name_of(id)} fader at {fader} dB")
-    }
-    :set_muted(id, is_muted) => {
-      desk.set_muted(id, is_muted)
-      Console.print("{desk.name_of(id)} {if is_muted { "muted" } else { "unmuted" }}")
-    }
-    :route(source, buses) => {
-      desk.connect(source, buses)
-      print_routes(desk, source, buses)
-    }
+    :change(:delete(id)) => delete(edit desk, edit input, id)
+    :change(change) => make_change(edit desk, change)
     :tick_buses(source) => tick_buses(edit desk, input, source)
-    :send(source, bus, level, tap) => send(edit desk, source, bus, level, tap)
-    :unroute(source, buses) => {
-      desk.disconnect(source, buses)
-      print_unrouted(desk, source, buses)
-    }
-    :delete(id) => delete(edit desk, edit input, id)
     :gains([]) => Console.print("no outputs yet; add a main or an aux")
     :gains(outputs) =>
       _ = output.print_lines(input.is_typed, print => report.gains(desk, outputs, print))
@@ -94,21 +68,10 @@ fn run(edit desk: Desk, edit input: Input, parsed: Command) -> Next {
 
 // True if the command has made its own change to the desk, and no other.
 spec fn is_carried_out(parsed: Command, was: Desk, now: Desk) -> Bool {
-  has_same_strips = identical(now.strips, was.strips)
   match parsed {
-    :add(kind, names) => has_added(was, now, kind, names)
-    :set_fader(id, fader) => has_set_fader(was, now, id, fader)
-    :set_muted(id, is_muted) => has_set_muted(was, now, id, is_muted)
-    :route(source, buses) =>
-      has_same_strips and routing.adds_only(was.routes, now.routes, source, buses)
-    :tick_buses(source) => has_same_strips and changes_only_ticks(was.routes, now.routes, source)
-    :send(source, bus, level, tap) => {
-      route = Route { level, tap: tap else was.routes.get(source, bus)?.tap else :post }
-      has_same_strips and routing.sets_only(was.routes, now.routes, source, bus, route)
-    }
-    :unroute(source, buses) =>
-      has_same_strips and routing.removes_only(was.routes, now.routes, source, buses)
-    :delete(id) => has_removed(was, now, id) or identical(now, was)
+    :change(change) => change.is_made(was, now) or (change is :delete(_) and identical(now, was))
+    :tick_buses(source) =>
+      identical(now.strips, was.strips) and changes_only_ticks(was.routes, now.routes, source)
     :gains(_) | :show | :help | :quit => identical(now, was)
   }
 }
@@ -124,14 +87,34 @@ spec fn changes_only_ticks(was: Routes, now: Routes, source: StripId) -> Bool {
   }
 }
 
-// Changing only the level of a send keeps its tap.
-fn send(edit desk: Desk, source: StripId, bus: StripId, level: Level, tap: Tap?) {
-  desk.send(source, bus, Route {
-    level,
-    tap: tap else desk.routes.get(source, bus)?.tap else :post,
-  })
+fn make_change(edit desk: Desk, change: Change) {
+  removals = describe_removals(desk, change)
+  change.apply(edit desk)
+  for line in removals { Console.print(line) }
+  match change {
+    :add(kind, names) => Console.print("added {kind} {names.join(", ")}")
+    :set_fader(id, fader) => Console.print("{desk.name_of(id)} fader at {fader} dB")
+    :set_muted(id, is_muted) =>
+      Console.print("{desk.name_of(id)} {if is_muted { "muted" } else { "unmuted" }}")
+    :route(source, buses) | :route_only(source, buses) => print_routes(desk, source, buses)
+    :send(source, bus, _, _) => print_routes(desk, source, [bus])
+    :unroute(_, _) | :delete(_) => {}
+  }
+}
 
-  print_routes(desk, source, [bus])
+// Returns the part of a reply that has to be worked out before the change is made.
+fn describe_removals(desk: Desk, change: Change) -> List<Text> {
+  match change {
+    :route_only(source, buses) =>
+      describe_unrouted(desk, source, desk.buses_of(source).filter(bus => not buses.has(bus)))
+    :unroute(source, buses) => describe_unrouted(desk, source, buses)
+    :delete(id) => ["deleted {desk.name_of(id)}"]
+    else => []
+  }
+}
+
+fn describe_unrouted(desk: Desk, source: StripId, buses: [StripId]) -> List<Text> {
+  buses.map(bus => "{desk.name_of(source)} no longer feeds {desk.name_of(bus)}")
 }
 
 // The list starts as the source's row of the routing matrix, so unticking a bus removes its route.
@@ -156,22 +139,11 @@ fn tick_buses(edit desk: Desk, input: Input, source: StripId) {
     return
   }
 
-  ticked = positions.map(at => buses[at])
-
-  // allow(slow-guard): it looks up each ticked bus once.
-  desk.connect_only(source, ticked)
-  print_unrouted(desk, source, had.filter(bus => not ticked.has(bus)))
-  print_routes(desk, source, ticked)
+  make_change(edit desk, :route_only(source, positions.map(at => buses[at])))
 }
 
 fn print_routes(desk: Desk, source: StripId, buses: [StripId]) {
   for bus in buses { Console.print(report.path_text(desk, [source, bus])) }
-}
-
-fn print_unrouted(desk: Desk, source: StripId, buses: [StripId]) {
-  for bus in buses {
-    Console.print("{desk.name_of(source)} no longer feeds {desk.name_of(bus)}")
-  }
 }
 
 fn delete(edit desk: Desk, edit input: Input, id: StripId) {
@@ -183,14 +155,12 @@ fn delete(edit desk: Desk, edit input: Input, id: StripId) {
     has_removed(old desk, desk, id)
   }
 
-  name: Text = desk.name_of(id)
   if desk.is_depended_on(id) and not input.confirm(delete_question(desk, id)) {
-    Console.print("kept {name}")
+    Console.print("kept {desk.name_of(id)}")
     return
   }
 
-  desk.remove(id)
-  Console.print("deleted {name}")
+  make_change(edit desk, :delete(id))
 }
 
 spec fn is_bus_in_use(desk: Desk, id: StripId) -> Bool {
@@ -210,17 +180,4 @@ fn delete_question(desk: Desk, bus: StripId) -> Text {
 
 fn help() -> Text {
   unicode.format_table(Verb.all.map(verb => [verb.usage(), verb.summary]), []).trim_end()
-}
-
-fn explain(desk: Desk, refusal: Refusal) -> Text {
-  match refusal {
-    :name_taken(name) => "the name {name} is taken"
-    :not_a_bus(id) => "{desk.name_of(id)} is a track, and only a bus can be fed"
-    :not_routed(source, bus) => "{desk.name_of(source)} doesn't feed {desk.name_of(bus)}"
-  }
-}
-
-fn explain_loop(desk: Desk, chain: [StripId]) -> Text {
-  source = desk.name_of(chain[chain.size - 1])
-  "that would make a loop: {source} -> {desk.names_of(chain).join(" -> ")}"
 }
