@@ -1,6 +1,8 @@
 // The ways to edit a desk. Nothing here asks or prints.
 import ./command { Refused }
-import ./desk { Desk, Kind, Refusal, StripId, has_added, has_removed, has_set_fader, has_set_muted }
+import ./desk {
+  Desk, Excerpt, Kind, Refusal, StripId, has_added, has_removed, has_set_fader, has_set_muted,
+}
 import ./level { Level }
 import ./routing { Feedback, Route, Tap }
 
@@ -64,6 +66,26 @@ pub spec fn Change.is_made(self, was: Desk, now: Desk) -> Bool {
     :unroute(source, buses) =>
       has_same_strips and routing.removes_only(was.routes, now.routes, source, buses)
     :delete(id) => has_removed(was, now, id)
+  }
+}
+
+// Copies all that this change could replace.
+pub fn Change.excerpt(self, desk: Desk) -> Excerpt {
+  match self {
+    :add(_, names) => Excerpt { strips: desk.copy_next_places(names.size) }
+    :set_fader(id, _) | :set_muted(id, _) => Excerpt { strips: [desk.copy_strip(id)] }
+    :route(source, buses) | :unroute(source, buses) => Excerpt {
+      routes: buses.map(bus => desk.copy_route(source, bus)),
+    }
+    :route_only(source, buses) => Excerpt {
+      routes: (buses + desk.routes.rights_of(source)).map(bus => desk.copy_route(source, bus)),
+    }
+    :send(source, bus, _, _) => Excerpt { routes: [desk.copy_route(source, bus)] }
+    :delete(id) => Excerpt {
+      strips: [desk.copy_strip(id)],
+      routes: desk.routes.lefts_of(id).map(feeder => desk.copy_route(feeder, id))
+        + desk.routes.rights_of(id).map(bus => desk.copy_route(id, bus)),
+    }
   }
 }
 

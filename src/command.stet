@@ -16,6 +16,7 @@ pub table Verb | operands: Str                  | summary: Str {
   send         | "SOURCE BUS DB [pre|post]"     | "set a send, before or after the fader"
   unroute      | "SOURCE BUS..."                | "remove routes or sends"
   delete       | "NAME"                         | "delete a track or a bus, and its routes"
+  undo         | ""                             | "take back the last change"
   gains        | "[OUTPUT...]"                  | "print each output's gain from every track"
   show         | ""                             | "print the commands that rebuild this desk"
   help         | ""                             | "list the commands"
@@ -25,6 +26,7 @@ pub table Verb | operands: Str                  | summary: Str {
 pub type Command =
   | change(Change)
   | tick_buses(source: StripId)
+  | undo
   | gains(outputs: List<StripId>)
   | show
   | help
@@ -35,14 +37,14 @@ pub data Refused { message: Text }
 
 // Returns none for a blank line or a comment.
 pub fn parse(desk: Desk, line: [u8]) -> Command? {
-  text = comment.strip(line).utf8() else fail Refused { message: "the line isn't UTF-8" }
-  words = unicode.words(text)
+  words = words_of(line)
   first = try words.first()
   verb = Verb.from_name(first.lower_ascii())
     else fail Refused { message: "there's no command \"{first}\"; try help" }
 
   match (verb, words[1..]) {
     (:route, [source]) => :tick_buses(find(desk, source))
+    (:undo, []) => :undo
     (:gains, []) => :gains(desk.outputs())
     (:gains, _) => :gains(words[1..].map(name => find_output(desk, name)))
     (:show, []) => :show
@@ -50,6 +52,11 @@ pub fn parse(desk: Desk, line: [u8]) -> Command? {
     (:quit, []) => :quit
     else => :change(parse_change(desk, verb, words[1..]))
   }
+}
+
+// Returns the words before any comment.
+pub fn words_of(line: [u8]) -> List<Str> {
+  unicode.words(comment.strip(line).utf8() else fail Refused { message: "the line isn't UTF-8" })
 }
 
 fn parse_change(desk: Desk, verb: Verb, operands: [Str]) -> Change {

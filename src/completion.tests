@@ -9,6 +9,7 @@ fn offered(typed: Str) -> Text {
 
 test "each position offers only what fits there" {
   expect offered("unm") == "unmute"
+  expect offered("undo") == "undo" and offered("undo ") == ""
   expect offered("add ") == "track group aux main"
   expect offered("mute ") == "Kick A B C Mains LeadVox Vox"
   expect offered("route A C ") == "B Mains"

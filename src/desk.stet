@@ -1,4 +1,6 @@
 // The desk: its tracks and buses, and the routes between them.
+part excerpt
+
 import idmap { Id, ManyToMany, NamedIdMap }
 import unicode
 import ./level { Level }
@@ -25,11 +27,12 @@ pub type StripId = Id<Strip>
 
 pub type Refusal = name_taken(Text) | not_a_bus(StripId) | not_routed(from: StripId, to: StripId)
 
-// Strips are keyed by `unicode.name_key`, so that case doesn't matter in a name.
+// Strips are keyed by `unicode.name_key`, so that case doesn't matter in a name. `places` has the
+// id of the strip with each number, or none once that's deleted.
 pub type Desk {
   pub readonly strips: NamedIdMap<Text, Strip> = NamedIdMap.new(),
   pub readonly routes: Routes = ManyToMany.new(),
-  strips_added: Int = 0,
+  places: List<StripId?> = [],
 }
   claim routing.has_no_loop(@routes)
   claim @routes.joins(@strips.by_id, @strips.by_id)
@@ -49,7 +52,7 @@ pub type Desk {
   // No two strips tie for a place in the order.
   claim every id: StripId {
     if @strips.get(id) is some(strip) {
-      strip.number < @strips_added and every other: StripId {
+      strip.number < @places.size and every other: StripId {
         if @strips.get(other)?.number == strip.number { other == id }
       }
     }
@@ -100,9 +103,8 @@ pub fn Desk.add(edit self, kind: Kind, names: [Text]) {
   for at, name in names {
     invariant has_added(old self, self, kind, names[..at])
 
-    strip = Strip { name, kind, number: @strips_added }
-    _ = @strips.add(unicode.name_key(name), strip) else panic("the name was free")
-    @strips_added += 1
+    strip = Strip { name, kind, number: @places.size }
+    @places.push(@strips.add(unicode.name_key(name), strip) else panic("the name was free"))
   }
 }
 
@@ -244,7 +246,7 @@ pub fn Desk.remove(edit self, id: StripId) {
 
   @routes.remove_left(id)
   @routes.remove_right(id)
-  _ = @strips.remove(id)
+  if @strips.remove(id) is some(strip) { @places[strip.number] = none }
 }
 
 // True if `now` is `was`, without this strip and its routes.

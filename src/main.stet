@@ -6,6 +6,7 @@ import ./command { Refused }
 import ./desk { Desk }
 import ./input { Input }
 import ./output
+import ./plan { Plan }
 import ./report
 import ./session
 
@@ -15,14 +16,14 @@ data Options {}
 Options is cli.Cli
 
 // Returns the exit code, which is 1 if a script had a command refused.
-fn run_commands(edit desk: Desk, edit input: Input) -> u8 {
+fn run_commands(edit plan: Plan, edit input: Input) -> u8 {
   var exit_code: u8 = 0
   if input.has_prompt {
     Console.print("Type help to list the commands. Tab completes names.")
   }
 
-  while input.next_line(desk) is some(line) {
-    next = session.run_line(edit desk, edit input, line) catch Refused(refused) {
+  while input.next_line(plan.desk) is some(line) {
+    next = session.run_line(edit plan, edit input, line) catch Refused(refused) {
       if input.has_prompt {
         io.print_error("refused: {refused.message}")
       } else {
@@ -40,14 +41,14 @@ fn run_commands(edit desk: Desk, edit input: Input) -> u8 {
 }
 
 // Nothing is saved, so a stray Ctrl-C or Ctrl-D would otherwise lose an evening's work.
-fn run_typed_commands(edit desk: Desk, edit input: Input) -> u8 {
+fn run_typed_commands(edit plan: Plan, edit input: Input) -> u8 {
   sockets.ignore_signals([:int], () => {
-    exit_code = run_commands(edit desk, edit input) catch e {
-      print_last_plan(desk)
+    exit_code = run_commands(edit plan, edit input) catch e {
+      print_last_plan(plan.desk)
       fail e
     }
 
-    print_last_plan(desk)
+    print_last_plan(plan.desk)
     exit_code
   })
 }
@@ -62,11 +63,11 @@ fn print_last_plan(desk: Desk) {
 }
 
 fn run() -> u8 {
-  var desk = Desk.new(), input = Input.new()
+  var plan = Plan.new(), input = Input.new()
   if input.is_typed {
-    run_typed_commands(edit desk, edit input)
+    run_typed_commands(edit plan, edit input)
   } else {
-    run_commands(edit desk, edit input)
+    run_commands(edit plan, edit input)
   }
 }
 

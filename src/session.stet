@@ -6,35 +6,36 @@ import ./command { Command, Refused, Verb }
 import ./desk { Desk, StripId, has_removed }
 import ./input { Input }
 import ./output
+import ./plan { Plan }
 import ./report
 import ./routing { Routes }
 
 pub type Next = go_on | quit
 
-pub fn run_line(edit desk: Desk, edit input: Input, line: [u8]) -> Next {
+pub fn run_line(edit plan: Plan, edit input: Input, line: [u8]) -> Next {
   // A command that's refused leaves the desk as it was.
-  claim if fails { identical(desk, old desk) }
+  claim if fails { identical(plan, old plan) }
 
   // Any other line does just what it was read as.
   claim if succeeds {
     any command.parse(_, _) returned read_as {
       if read_as is some(parsed) {
-        is_carried_out(parsed, old desk, desk)
+        is_carried_out(parsed, old plan.desk, plan.desk)
       } else {
-        identical(desk, old desk)
+        identical(plan, old plan)
       }
     }
   }
 
-  parsed = command.parse(desk, line) else return :go_on
-  run(edit desk, edit input, parsed)
+  parsed = command.parse(plan.desk, line) else return :go_on
+  run(edit plan, edit input, parsed, command.words_of(line).join(" "))
 }
 
-fn run(edit desk: Desk, edit input: Input, parsed: Command) -> Next {
-  claim if fails { identical(desk, old desk) }
-  claim if succeeds { is_carried_out(parsed, old desk, desk) }
+fn run(edit plan: Plan, edit input: Input, parsed: Command, words: Str) -> Next {
+  claim if fails { identical(plan, old plan) }
+  claim if succeeds { is_carried_out(parsed, old plan.desk, plan.desk) }
   claim if succeeds and parsed is :change(:delete(id)) {
-    not desk.strips.has(id) or Input.confirm returned false
+    not plan.desk.strips.has(id) or Input.confirm returned false
   }
 
   // No command in a script catches or ignores a signal, so Ctrl-C is left to end the program.
@@ -52,13 +53,14 @@ fn run(edit desk: Desk, edit input: Input, parsed: Command) -> Next {
   }
 
   match parsed {
-    :change(:delete(id)) => delete(edit desk, edit input, id)
-    :change(change) => make_change(edit desk, change)
-    :tick_buses(source) => tick_buses(edit desk, input, source)
+    :change(:delete(id)) => delete(edit plan, edit input, id, words)
+    :change(change) => make_change(edit plan, change, words)
+    :tick_buses(source) => tick_buses(edit plan, input, source, words)
+    :undo => Console.print("undid {plan.undo()}")
     :gains([]) => Console.print("no outputs yet; add a main or an aux")
     :gains(outputs) =>
-      _ = output.print_lines(input.is_typed, print => report.gains(desk, outputs, print))
-    :show => _ = output.print_lines(input.is_typed, print => report.plan(desk, print))
+      _ = output.print_lines(input.is_typed, print => report.gains(plan.desk, outputs, print))
+    :show => _ = output.print_lines(input.is_typed, print => report.plan(plan.desk, print))
     :help => Console.print(help())
     :quit => return :quit
   }
@@ -72,6 +74,7 @@ spec fn is_carried_out(parsed: Command, was: Desk, now: Desk) -> Bool {
     :change(change) => change.is_made(was, now) or (change is :delete(_) and identical(now, was))
     :tick_buses(source) =>
       identical(now.strips, was.strips) and changes_only_ticks(was.routes, now.routes, source)
+    :undo => true
     :gains(_) | :show | :help | :quit => identical(now, was)
   }
 }
@@ -87,10 +90,11 @@ spec fn changes_only_ticks(was: Routes, now: Routes, source: StripId) -> Bool {
   }
 }
 
-fn make_change(edit desk: Desk, change: Change) {
-  removals = describe_removals(desk, change)
-  change.apply(edit desk)
+fn make_change(edit plan: Plan, change: Change, words: Str) {
+  removals = describe_removals(plan.desk, change)
+  plan.make(change, words)
   for line in removals { Console.print(line) }
+  desk = plan.desk
   match change {
     :add(kind, names) => Console.print("added {kind} {names.join(", ")}")
     :set_fader(id, fader) => Console.print("{desk.name_of(id)} fader at {fader} dB")
@@ -118,11 +122,12 @@ fn describe_unrouted(desk: Desk, source: StripId, buses: [StripId]) -> List<Text
 }
 
 // The list starts as the source's row of the routing matrix, so unticking a bus removes its route.
-fn tick_buses(edit desk: Desk, input: Input, source: StripId) {
+fn tick_buses(edit plan: Plan, input: Input, source: StripId, words: Str) {
   if not input.has_prompt {
     fail Refused { message: "name the buses, since ticking them needs a terminal" }
   }
 
+  desk = plan.desk
   buses = desk.buses().filter(bus => bus != source)
   if buses.is_empty() {
     fail Refused { message: "there's no bus to route to; add one first" }
@@ -139,28 +144,29 @@ fn tick_buses(edit desk: Desk, input: Input, source: StripId) {
     return
   }
 
-  make_change(edit desk, :route_only(source, positions.map(at => buses[at])))
+  make_change(edit plan, :route_only(source, positions.map(at => buses[at])), words)
 }
 
 fn print_routes(desk: Desk, source: StripId, buses: [StripId]) {
   for bus in buses { Console.print(report.path_text(desk, [source, bus])) }
 }
 
-fn delete(edit desk: Desk, edit input: Input, id: StripId) {
+fn delete(edit plan: Plan, edit input: Input, id: StripId, words: Str) {
   // It asks just about a bus that has a route in or out, and keeps it only if the answer is no.
-  claim Input.confirm.calls.size == Int(is_bus_in_use(old desk, id))
+  claim Input.confirm.calls.size == Int(is_bus_in_use(old plan.desk, id))
   claim if fails or Input.confirm returned false {
-    identical(desk, old desk)
+    identical(plan, old plan)
   } else {
-    has_removed(old desk, desk, id)
+    has_removed(old plan.desk, plan.desk, id)
   }
 
+  desk = plan.desk
   if desk.is_depended_on(id) and not input.confirm(delete_question(desk, id)) {
     Console.print("kept {desk.name_of(id)}")
     return
   }
 
-  make_change(edit desk, :delete(id))
+  make_change(edit plan, :delete(id), words)
 }
 
 spec fn is_bus_in_use(desk: Desk, id: StripId) -> Bool {
