@@ -488,6 +488,17 @@ test "the gains and refusals are those of a plain model" (starts_routed: Bool, s
   })
 }
 
+test "each undo leaves what a plain model had before that change" (steps: List<Step>)
+    with scenarios {
+  var expected = Model.new()
+  for step in mesh + steps { expected.apply(step) }
+  with_tool(() => {
+    var stdout = run_command("", input: expected.script).stdout
+    while expected.undo() is some(replies) { stdout += replies + expected.look() }
+    expect run_command("", input: expected.script).stdout == stdout
+  })
+}
+
 fn screen(app: HostProcess) -> Text {
   var pane = tui.Pane.new(80, 60, 0)
   _ = pane.push(app.terminal_output().bytes)

@@ -30,14 +30,25 @@ pub type Step =
   | unroute_all(Name)
   | delete_but_keep(Name)
   | delete_and_add(Name)
+  | undo
 
 data Link { from: Name, to: Name, level: Knob = :unity, is_pre: Bool = false }
+
+// The whole desk before a step that changed it, and the commands that made that change.
+data Earlier {
+  order: List<Name>,
+  faders: Map<Name, Knob>,
+  muted: Set<Name>,
+  links: List<Link>,
+  commands: List<Text>,
+}
 
 pub type Model {
   order: List<Name> = [],
   faders: Map<Name, Knob> = Map(),
   muted: Set<Name> = Set(),
   links: List<Link> = [],
+  past: List<Earlier> = [],
   pub readonly script: Text = "",
   pub readonly refused_lines: List<Int> = [],
 }
@@ -57,7 +68,37 @@ fn Model.add(edit self, name: Name) {
 
 // Takes the step, and adds its commands to the script.
 pub fn Model.apply(edit self, step: Step) {
+  was = copy self
+  @take_step(step)
+  if step is :delete_and_add(_) or (step is not :undo and @plan() != was.plan()) {
+    @past.push(Earlier {
+      order: was.order,
+      faders: was.faders,
+      muted: was.muted,
+      links: was.links,
+      commands: @script[was.script.size..].lines().filter(line => line != "yes").map(line => line),
+    })
+  }
+}
+
+// Undoes the last step that changed the desk, and returns the replies. Returns none if only the
+// first tracks and buses are left.
+pub fn Model.undo(edit self) -> Text? {
+  earlier = try @past.pop()
+  (@order, @faders, @muted, @links) = (earlier.order, earlier.faders, earlier.muted, earlier.links)
+  @script += "undo\n".repeat(earlier.commands.size)
+  earlier.commands.reversed().map(words => "undid {words}\n").join("")
+}
+
+// Adds `show` and `gains` to the script, and returns what they should print.
+pub fn Model.look(edit self) -> Text {
+  @script += "show\ngains\n"
+  @plan() + @gains()
+}
+
+fn Model.take_step(edit self, step: Step) {
   match step {
+    :undo => _ = @undo()
     :fader(name, knob) => {
       @script += "fader {name} {knob.typed}\n"
       @faders[name] = knob
