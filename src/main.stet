@@ -7,18 +7,25 @@ import ./desk { Desk }
 import ./input { Input }
 import ./output
 import ./plan { Plan }
+import ./plan_file { BadLine }
 import ./report
 import ./session
 
 // Plans a mixing desk's routing and gains. It reads commands, which `help` lists.
-data Options {}
+data Options {
+  file: cli.File?,  // the plan to open
+}
 
-Options is cli.Cli
+Options is cli.Cli { file as "FILE" }
 
 // Returns the exit code, which is 1 if a script had a command refused.
 fn run_commands(edit plan: Plan, edit input: Input) -> u8 {
   var exit_code: u8 = 0
   if input.has_prompt {
+    if plan.file is some(file) {
+      Console.print("{if file.is_new() { "new plan" } else { "opened" }} {file.name()}")
+    }
+
     Console.print("Type help to list the commands. Tab completes names.")
   }
 
@@ -62,8 +69,16 @@ fn print_last_plan(desk: Desk) {
   }
 }
 
-fn run() -> u8 {
-  var plan = Plan.new(), input = Input.new()
+fn run(path: Path?) -> u8 {
+  var plan = Plan.new()
+  if path is some(named) {
+    plan = Plan.open(named) catch BadLine(bad) {
+      io.print_error("{named.display()} line {bad.number}: {bad.reason}")
+      return 2
+    }
+  }
+
+  var input = Input.new()
   if input.is_typed {
     run_typed_commands(edit plan, edit input)
   } else {
@@ -72,6 +87,6 @@ fn run() -> u8 {
 }
 
 fn main() -> u8 {
-  _ = cli.read<Options>("mixbus") catch e { return cli.report(e) }
-  run() catch e { io.report(2, "mixbus: {e}") }
+  options = cli.read<Options>("mixbus") catch e { return cli.report(e) }
+  run(options.file?.path()) catch e { io.report(2, "mixbus: {e}") }
 }

@@ -1,7 +1,9 @@
 // These tests run the real main on a simulated machine, first in a pipe and then on a terminal.
 import unix
 import extra/tui
-import server/scenarios { CommandResult, HostProcess, becomes_true, run_command, start_command }
+import server/scenarios {
+  CommandResult, HostProcess, becomes_true, read_file, run_command, start_command, write_file,
+}
 import ./model { Model, Step }
 
 fn with_tool(scene: fn()) { scenarios.run(main, autostart: false, scene) }
@@ -121,7 +123,7 @@ test "quit, help and an empty desk" with scenarios {
     expect plan("help").stdout.contains("send SOURCE BUS DB [pre|post]")
     expect run_command("", input: "gains").stdout == "no outputs yet; add a main or an aux\n"
     expect run_command("--help").stdout.contains("usage")
-    expect run_command("extra").exit_code == 2
+    expect run_command("gig.mix extra").exit_code == 2
   })
 }
 
@@ -771,5 +773,80 @@ test "a round of ticks is undone whole, unless it changed nothing" with scenario
     app.type_text("\r")
     press(app, "undo\r", "undid route kick\nmix>")
     press(app, "show\r", setup + "send Kick Drums -6 pre\nmix>")
+  })
+}
+
+const hall = """
+  # Town Hall, Friday
+  add track Vox # lead singer
+  add track Kick
+
+  add aux Wedge
+  add main PA
+  send Vox Wedge -3 pre # she likes it loud
+  route Vox PA
+  fader Vox -10
+
+  """
+
+const hall_shown = """
+  add track Vox Kick
+  add aux Wedge
+  add main PA
+  fader Vox -10
+  route Vox PA
+  send Vox Wedge -3 pre
+
+  """
+
+test "a plan opens with no replies, and its lines can't be undone and aren't counted"
+    with scenarios {
+  with_tool(() => {
+    write_file("hall.mix", each(hall, "\u{feff}{hall}", hall.replace("\n", "\r\n").trim_end()))
+    expect run_command("hall.mix", input: "show\nundo")
+      == CommandResult { exit_code: 1, stdout: hall_shown, stderr: "line 2: nothing to undo\n" }
+  })
+}
+
+test "the prompt says whether the plan is new, and a missing one is an empty desk" with scenarios {
+  with_tool(() => {
+    write_file("hall.mix", "")
+    press(start_command("hall.mix", has_terminal: true), "", "opened hall.mix\nType help")
+    press(start_command("gig.mix", has_terminal: true), "", "new plan gig.mix\nType help")
+    expect run_command("gig.mix", input: "show")
+      == CommandResult { stdout: "# the desk is empty\n" }
+    expect read_file("gig.mix") is none
+  })
+}
+
+test "a plan with a bad line doesn't open, and no command runs" with scenarios {
+  only = "a plan can only have add, fader, mute, route and send"
+  (line, reason) = each(
+    ("route B A", "that would make a loop: B -> A -> B"),
+    ("solo Vox", `there's no command "solo"; try help`),
+    ("route Vox", "name the buses, since a plan can't tick them"),
+    ("unmute Vox", only),
+    ("unroute A B", only),
+    ("delete Vox", only),
+    ("undo", only),
+    ("gains", only),
+    ("show", only),
+    ("help", only),
+    ("quit", only),
+  )
+  contents = "add track Vox\nadd group A B\n\n# the stems\nroute A B\n{line}\nadd main PA\nbad\n"
+  with_tool(() => {
+    write_file("gig.mix", contents)
+    expect run_command("gig.mix", input: "add track Kick\nshow\n")
+      == CommandResult { exit_code: 2, stderr: "gig.mix line 6: {reason}\n" }
+    expect read_file("gig.mix") == contents
+  })
+}
+
+test "a file that can't be read isn't taken for an empty desk" with scenarios {
+  with_tool(() => {
+    write_file("shows/hall.mix", hall)
+    ran = run_command(each("shows", "shows/hall.mix/gig.mix"), input: "show")
+    expect ran.exit_code == 2 and ran.stdout == "" and ran.stderr.starts_with("mixbus: ")
   })
 }

@@ -1,0 +1,58 @@
+// The file that a plan is kept in.
+import file_changes { Snapshot }
+import ./change { Change }
+import ./command { Refused }
+import ./comment
+import ./desk { Desk }
+
+// `notes` are the lines that had a comment when the file was opened. `seen` is what it held then.
+pub type PlanFile { path: Path, notes: List<u8>, seen: Snapshot }
+
+// The first line that keeps a plan from opening.
+pub data BadLine { number: Int, reason: Text }
+
+// A missing file is an empty desk.
+pub fn open(path: Path) -> (PlanFile, Desk) {
+  seen = file_changes.snapshot(path)
+  (desk, notes) = read_plan(seen.bytes else [])
+  (PlanFile { path, notes, seen }, desk)
+}
+
+pub fn PlanFile.name(self) -> Text { @path.display() }
+
+pub fn PlanFile.is_new(self) -> Bool { @seen.bytes is none }
+
+// Returns the desk, and the notes as they'll be saved.
+fn read_plan(contents: [u8]) -> (Desk, List<u8>) {
+  var desk = Desk.new(), notes = List<u8>()
+  for at, line in (contents.strip_prefix("\u{feff}") else contents).split('\n') {
+    has_command = apply_line(edit desk, line) catch Refused(refused) {
+      fail BadLine { number: at + 1, reason: refused.message }
+    }
+
+    if comment.find(line) is not none {
+      notes += concat([if has_command { "# " } else { "" }, line, "\n"])
+    }
+  }
+
+  (desk, notes)
+}
+
+// Returns false for a blank line or a comment.
+fn apply_line(edit desk: Desk, line: [u8]) -> Bool {
+  match command.parse(desk, line) else return false {
+    :change(change) if may_be_in_plan(change) => change.apply(edit desk)
+    :tick_buses(_) => fail Refused { message: "name the buses, since a plan can't tick them" }
+    else => fail Refused { message: "a plan can only have add, fader, mute, route and send" }
+  }
+
+  true
+}
+
+fn may_be_in_plan(change: Change) -> Bool {
+  match change {
+    :add(_, _) | :set_fader(_, _) | :route(_, _) | :send(_, _, _, _) => true
+    :set_muted(_, is_muted) => is_muted
+    :route_only(_, _) | :unroute(_, _) | :delete(_) => false
+  }
+}
