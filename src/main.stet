@@ -13,7 +13,7 @@ import ./session
 
 // Plans a mixing desk's routing and gains. It reads commands, which `help` lists.
 data Options {
-  file: cli.File?,  // the plan to open
+  file: cli.File?,  // the plan to open, and to save each change in
 }
 
 Options is cli.Cli { file as "FILE" }

@@ -1,5 +1,5 @@
-// The desk that's being worked on, and the changes that can be undone. Every change goes through
-// here.
+// The desk that's being worked on, its file, and the changes that can be undone. Every change goes
+// through here. With a file, it's made to a copy of the desk, which is only kept once it's saved.
 import ./change { Change }
 import ./command { Refused }
 import ./desk { Desk, Excerpt }
@@ -22,17 +22,33 @@ pub fn Plan.open(path: Path) -> Plan {
   Plan { desk, file }
 }
 
-// `words` are the command's, which `undo` gives back. There's nothing to undo if the desk was
-// already that way.
+// `words` are the command's, which `undo` gives back. There's nothing to save or undo if the desk
+// was already that way.
 pub fn Plan.make(edit self, change: Change, words: Str) {
   replaced = change.excerpt(@desk)
-  change.apply(edit @desk)
+  if edit @file is some(file) {
+    var desk = copy @desk
+    change.apply(edit desk)
+    if not desk.agrees_with(replaced) { file.save(desk) }
+    @desk = desk
+  } else {
+    change.apply(edit @desk)
+  }
+
   if not @desk.agrees_with(replaced) { @steps.push(Step { words, replaced }) }
 }
 
 // Takes back the last change that's still standing, and returns its command's words.
 pub fn Plan.undo(edit self) -> Text {
-  step = @steps.pop() else fail Refused { message: "nothing to undo" }
-  @desk.restore(step.replaced)
-  step.words
+  step = @steps.last() else fail Refused { message: "nothing to undo" }
+  if edit @file is some(file) {
+    var desk = copy @desk
+    desk.restore(step.replaced)
+    file.save(desk)
+    @desk = desk
+  } else {
+    @desk.restore(step.replaced)
+  }
+
+  @steps.remove(@steps.size - 1).words
 }

@@ -4,8 +4,10 @@ import ./change { Change }
 import ./command { Refused }
 import ./comment
 import ./desk { Desk }
+import ./report
 
-// `notes` are the lines that had a comment when the file was opened. `seen` is what it held then.
+// `notes` are the lines that had a comment when the file was opened. `seen` is what it held when
+// this run opened or last saved it.
 pub type PlanFile { path: Path, notes: List<u8>, seen: Snapshot }
 
 // The first line that keeps a plan from opening.
@@ -21,6 +23,40 @@ pub fn open(path: Path) -> (PlanFile, Desk) {
 pub fn PlanFile.name(self) -> Text { @path.display() }
 
 pub fn PlanFile.is_new(self) -> Bool { @seen.bytes is none }
+
+// Replaces the file in one step, unless something else has changed it.
+pub fn PlanFile.save(edit self, desk: Desk) {
+  // Replies to a pipe are buffered, so a kill could otherwise leave the file many changes ahead of
+  // them.
+  if Stdout.flush() is :failed(_) {
+    fail Refused { message: "can't save: replies are being lost" }
+  }
+
+  contents = @notes + plan_lines(desk)
+  @seen.replace_if_unchanged(@path, contents) catch e {
+    fail Refused {
+      message: if e.reason is :changed {
+        "{@name()} has changed; open it again"
+      } else {
+        "can't save: {e.unquoted()}"
+      },
+    }
+  }
+
+  @seen = Snapshot { bytes: contents }
+}
+
+// Returns what `show` prints, or nothing for an empty desk.
+fn plan_lines(desk: Desk) -> List<u8> {
+  var lines = List<u8>()
+  if desk.ids().is_empty() { return lines }
+  report.plan(desk, line => {
+    lines.extend(line)
+    lines.push('\n')
+  })
+
+  lines
+}
 
 // Returns the desk, and the notes as they'll be saved.
 fn read_plan(contents: [u8]) -> (Desk, List<u8>) {
