@@ -2,8 +2,8 @@
 import unix
 import extra/tui
 import server/scenarios {
-  CommandResult, HostProcess, becomes_true, read_file, read_file_bytes, remove_file, set_disk_fault,
-  run_command, start_command, write_file,
+  CommandResult, HostProcess, becomes_true, check_all_or_nothing, check_concurrent, main_host,
+  read_file, read_file_bytes, remove_file, set_disk_fault, run_command, start_command, write_file,
 }
 import ./model { Model, Step }
 
@@ -1011,5 +1011,83 @@ test "a file that a second run has created isn't overwritten" with scenarios {
     expect run_command("gig.mix", input: "add track Kick").exit_code == 0
     press(app, "add track {each("Kick", "Vox")}\r", "refused: gig.mix has changed; open it again")
     expect read_file("gig.mix") == "add track Kick\n"
+  })
+}
+
+test "a kill, a power cut or a failing disk leaves the old plan or the new one" with scenarios {
+  with_tool(() => {
+    if each(true, false) { write_file("hall.mix", hall) }
+    check_all_or_nothing("hall.mix", input: "add track Bass")
+  })
+}
+
+test "whichever step of a save fails, a change is in the file just if it's acknowledged"
+    with scenarios {
+  was: Text? = each(hall, none)
+  passing = each(0..=8)
+  with_tool(() => {
+    if was is some(text) { write_file("hall.mix", text) }
+    main_host().edit_disk((edit disk) => disk.failing_changes = [passing])
+    ran = run_command("hall.mix", input: "add track Bass")
+    if ran.exit_code == 0 {
+      expect read_file("hall.mix")?.contains("add track Bass\n") == true
+    } else {
+      expect ran.stdout == "" and ran.stderr.starts_with("line 1: can't save: ")
+      expect read_file("hall.mix") == was
+    }
+
+    // So no step was left out.
+    if passing == 8 { expect ran.exit_code == 0 }
+  })
+}
+
+test "a refused change that a failing disk left in the file is gone after the next save"
+    with scenarios {
+  with_tool(() => {
+    app = start_at_prompt("gig.mix")
+    set_disk_fault(:error_after(1))
+    press(app, "mute Kick\r", "refused: can't save: ")
+    expect read_file("gig.mix") == setup + "mute Kick\n"
+    set_disk_fault(:ok)
+    press(app, "mute Band\r", "Band muted\nmix>")
+    expect read_file("gig.mix") == setup + "mute Band\n"
+  })
+}
+
+test "a file that was removed with its folder has changed" with scenarios {
+  with_tool(() => {
+    write_file("shows/gig.mix", "")
+    app = start_at_prompt("shows/gig.mix")
+    main_host().edit_disk((edit disk) => {
+      disk.files.retain((path, _) => not path.contains("shows"))
+      disk.folders.retain((path, _) => not path.contains("shows"))
+    })
+
+    press(app, "mute Kick\r", "refused: shows/gig.mix has changed; open it again")
+  })
+}
+
+test "of two runs at once, neither loses the other's change" with scenarios {
+  with_tool(() => {
+    if each(true, false) { write_file("hall.mix", hall) }
+    check_concurrent(
+      "hall.mix",
+      "hall.mix",
+      busy: ["has changed"],
+      first_input: "add track Bass",
+      second_input: "add track Keys",
+    )
+  })
+}
+
+test "what an editor saves while a change waits for the disk isn't lost" with scenarios {
+  with_tool(() => {
+    app = start_at_prompt("gig.mix")
+    set_disk_fault(:slow(500ms))
+    app.type_text("mute Kick\r")
+    scenarios.wait(250ms)
+    write_file("gig.mix", hall)
+    press(app, "", "refused: gig.mix has changed; open it again")
+    expect read_file("gig.mix") == hall
   })
 }

@@ -1,5 +1,6 @@
 // The file that a plan is kept in.
 import file_changes { Snapshot }
+import io
 import ./change { Change }
 import ./command { Refused }
 import ./comment
@@ -32,18 +33,47 @@ pub fn PlanFile.save(edit self, desk: Desk) {
     fail Refused { message: "can't save: replies are being lost" }
   }
 
-  contents = @notes + plan_lines(desk)
-  @seen.replace_if_unchanged(@path, contents) catch e {
+  @replace(@notes + plan_lines(desk)) catch e {
     fail Refused {
-      message: if e.reason is :changed {
+      message: if e.reason is :changed | :is_folder | :not_folder | :not_file {
         "{@name()} has changed; open it again"
       } else {
         "can't save: {e.unquoted()}"
       },
     }
   }
+}
 
-  @seen = Snapshot { bytes: contents }
+fn PlanFile.replace(edit self, contents: [u8]) {
+  // This comes first so that a changed file is reported even if it couldn't be written.
+  if file_changes.snapshot(@path).bytes != @seen.bytes { fail io.error(@path, :changed) }
+
+  written = Snapshot { bytes: contents }
+  @seen.replace_if_unchanged(@path, contents) catch e {
+    // A disk can fail once the new file is in place, and a change that's refused mustn't stay in
+    // it. If it can't be taken out now, the next save does that.
+    if e.reason is not :changed and @holds_bytes(contents) {
+      @take_back(written) catch _ {
+        if @holds_bytes(contents) { @seen = written }
+      }
+    }
+
+    fail e
+  }
+
+  @seen = written
+}
+
+fn PlanFile.holds_bytes(self, contents: [u8]) -> Bool {
+  (io.read(@path) catch _ { return false }) == contents
+}
+
+fn PlanFile.take_back(self, written: Snapshot) {
+  if @seen.bytes is some(earlier) {
+    written.replace_if_unchanged(@path, earlier)
+  } else {
+    written.remove_if_unchanged(@path)
+  }
 }
 
 // Returns what `show` prints, or nothing for an empty desk.
