@@ -3,7 +3,6 @@ import cli
 import io
 import sockets
 import ./command { Refused }
-import ./desk { Desk }
 import ./input { Input }
 import ./output
 import ./plan { Plan }
@@ -47,22 +46,23 @@ fn run_commands(edit plan: Plan, edit input: Input) -> u8 {
   exit_code
 }
 
-// Nothing is saved, so a stray Ctrl-C or Ctrl-D would otherwise lose an evening's work.
+// If the plan isn't in a file, a stray Ctrl-C or Ctrl-D would otherwise lose an evening's work.
 fn run_typed_commands(edit plan: Plan, edit input: Input) -> u8 {
   sockets.ignore_signals([:int], () => {
     exit_code = run_commands(edit plan, edit input) catch e {
-      print_last_plan(plan.desk)
+      print_last_plan(plan)
       fail e
     }
 
-    print_last_plan(plan.desk)
+    print_last_plan(plan)
     exit_code
   })
 }
 
-// This is the only copy, so it starts again if Ctrl-C cuts it short.
-fn print_last_plan(desk: Desk) {
-  if desk.ids().is_empty() { return }
+// Prints the plan if this is the only copy, and so starts again if Ctrl-C cuts it short.
+fn print_last_plan(plan: Plan) {
+  desk = plan.desk
+  if desk.ids().is_empty() or (plan.file is some(file) and file.holds(desk)) { return }
   loop {
     Console.print("# To carry on another time, paste these lines at the prompt.")
     if output.print_lines(is_typed: true, print => report.plan(desk, print)) { return }

@@ -1091,3 +1091,23 @@ test "what an editor saves while a change waits for the disk isn't lost" with sc
     expect read_file("gig.mix") == hall
   })
 }
+
+test "leaving prints the plan only if the file no longer holds it" with scenarios {
+  (theirs, is_printed): (Text?, Bool) = each(
+    (setup, false),
+    ("# checked\n{setup}", false),
+    (setup + "mute Kick\n", true),
+    (setup + "mute\n", true),
+    (none, true),
+  )
+  way = each("quit\r", "\u{4}", "SIGTERM")
+  with_tool(() => {
+    app = start_at_prompt("gig.mix")
+    if theirs is some(text) { write_file("gig.mix", text) } else { remove_file("gig.mix") }
+    if way == "SIGTERM" { app.signal(:term) } else { app.type_text(way) }
+    expect app.wait_for_exit(1s) == if way == "SIGTERM" { 143 } else { 0 }
+    expect screen(app).contains("at the prompt.\n{setup.trim_end()}") == is_printed
+    expect screen(app).contains("To carry on") == is_printed
+    expect read_file("gig.mix") == theirs
+  })
+}

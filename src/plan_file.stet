@@ -25,6 +25,12 @@ pub fn PlanFile.name(self) -> Text { @path.display() }
 
 pub fn PlanFile.is_new(self) -> Bool { @seen.bytes is none }
 
+// Returns true if the file would open to this desk now, even if someone has edited its notes.
+pub fn PlanFile.holds(self, desk: Desk) -> Bool {
+  (_, opened) = open(@path) catch _ { return false }
+  plan_lines(opened) == plan_lines(desk)
+}
+
 // Replaces the file in one step, unless something else has changed it.
 pub fn PlanFile.save(edit self, desk: Desk) {
   // Replies to a pipe are buffered, so a kill could otherwise leave the file many changes ahead of
