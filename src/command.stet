@@ -37,7 +37,8 @@ pub data Refused { message: Text }
 
 // Returns none for a blank line or a comment.
 pub fn parse(desk: Desk, line: [u8]) -> Command? {
-  words = words_of(line)
+  text = comment.strip(line).utf8() else fail Refused { message: "the line isn't UTF-8" }
+  words = unicode.words(text)
   first = try words.first()
   verb = Verb.from_name(first.lower_ascii())
     else fail Refused { message: "there's no command \"{first}\"; try help" }
@@ -54,10 +55,8 @@ pub fn parse(desk: Desk, line: [u8]) -> Command? {
   }
 }
 
-// Returns the words before any comment.
-pub fn words_of(line: [u8]) -> List<Str> {
-  unicode.words(comment.strip(line).utf8() else fail Refused { message: "the line isn't UTF-8" })
-}
+// Returns a command's words as they were typed, with single spaces and no comment.
+pub fn words_of(line: [u8]) -> Text { unicode.words(comment.strip(line).utf8_lossy()).join(" ") }
 
 fn parse_change(desk: Desk, verb: Verb, operands: [Str]) -> Change {
   match (verb, operands) {

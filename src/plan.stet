@@ -7,7 +7,7 @@ import ./plan_file { PlanFile }
 
 // A change that's still standing. It keeps just what it replaced, since a copy of the whole desk
 // for each one would make a long script very slow.
-data Step { words: Text, replaced: Excerpt }
+data Step { line: List<u8>, replaced: Excerpt }
 
 pub type Plan {
   pub readonly desk: Desk = Desk.new(),
@@ -22,9 +22,9 @@ pub fn Plan.open(path: Path) -> Plan {
   Plan { desk, file }
 }
 
-// `words` are the command's, which `undo` gives back. There's nothing to save or undo if the desk
+// `line` is the command's, which `undo` gives back. There's nothing to save or undo if the desk
 // was already that way.
-pub fn Plan.make(edit self, change: Change, words: Str) {
+pub fn Plan.make(edit self, change: Change, line: [u8]) {
   replaced = change.excerpt(@desk)
   if edit @file is some(file) {
     var desk = copy @desk
@@ -35,11 +35,11 @@ pub fn Plan.make(edit self, change: Change, words: Str) {
     change.apply(edit @desk)
   }
 
-  if not @desk.agrees_with(replaced) { @steps.push(Step { words, replaced }) }
+  if not @desk.agrees_with(replaced) { @steps.push(Step { line, replaced }) }
 }
 
-// Takes back the last change that's still standing, and returns its command's words.
-pub fn Plan.undo(edit self) -> Text {
+// Takes back the last change that's still standing, and returns its command's line.
+pub fn Plan.undo(edit self) -> List<u8> {
   step = @steps.last() else fail Refused { message: "nothing to undo" }
   if edit @file is some(file) {
     var desk = copy @desk
@@ -50,5 +50,5 @@ pub fn Plan.undo(edit self) -> Text {
     @desk.restore(step.replaced)
   }
 
-  @steps.remove(@steps.size - 1).words
+  @steps.remove(@steps.size - 1).line
 }

@@ -28,10 +28,10 @@ pub fn run_line(edit plan: Plan, edit input: Input, line: [u8]) -> Next {
   }
 
   parsed = command.parse(plan.desk, line) else return :go_on
-  run(edit plan, edit input, parsed, command.words_of(line).join(" "))
+  run(edit plan, edit input, parsed, line)
 }
 
-fn run(edit plan: Plan, edit input: Input, parsed: Command, words: Str) -> Next {
+fn run(edit plan: Plan, edit input: Input, parsed: Command, line: [u8]) -> Next {
   claim if fails { identical(plan, old plan) }
   claim if succeeds { is_carried_out(parsed, old plan.desk, plan.desk) }
   claim if succeeds and parsed is :change(:delete(id)) {
@@ -53,10 +53,10 @@ fn run(edit plan: Plan, edit input: Input, parsed: Command, words: Str) -> Next 
   }
 
   match parsed {
-    :change(:delete(id)) => delete(edit plan, edit input, id, words)
-    :change(change) => make_change(edit plan, change, words)
-    :tick_buses(source) => tick_buses(edit plan, input, source, words)
-    :undo => Console.print("undid {plan.undo()}")
+    :change(:delete(id)) => delete(edit plan, edit input, id, line)
+    :change(change) => make_change(edit plan, change, line)
+    :tick_buses(source) => tick_buses(edit plan, input, source, line)
+    :undo => Console.print("undid {command.words_of(plan.undo())}")
     :gains([]) => Console.print("no outputs yet; add a main or an aux")
     :gains(outputs) =>
       _ = output.print_lines(input.is_typed, print => report.gains(plan.desk, outputs, print))
@@ -90,10 +90,10 @@ spec fn changes_only_ticks(was: Routes, now: Routes, source: StripId) -> Bool {
   }
 }
 
-fn make_change(edit plan: Plan, change: Change, words: Str) {
+fn make_change(edit plan: Plan, change: Change, line: [u8]) {
   removals = describe_removals(plan.desk, change)
-  plan.make(change, words)
-  for line in removals { Console.print(line) }
+  plan.make(change, line)
+  for removal in removals { Console.print(removal) }
   desk = plan.desk
   match change {
     :add(kind, names) => Console.print("added {kind} {names.join(", ")}")
@@ -122,7 +122,7 @@ fn describe_unrouted(desk: Desk, source: StripId, buses: [StripId]) -> List<Text
 }
 
 // The list starts as the source's row of the routing matrix, so unticking a bus removes its route.
-fn tick_buses(edit plan: Plan, input: Input, source: StripId, words: Str) {
+fn tick_buses(edit plan: Plan, input: Input, source: StripId, line: [u8]) {
   if not input.has_prompt {
     fail Refused { message: "name the buses, since ticking them needs a terminal" }
   }
@@ -144,14 +144,14 @@ fn tick_buses(edit plan: Plan, input: Input, source: StripId, words: Str) {
     return
   }
 
-  make_change(edit plan, :route_only(source, positions.map(at => buses[at])), words)
+  make_change(edit plan, :route_only(source, positions.map(at => buses[at])), line)
 }
 
 fn print_routes(desk: Desk, source: StripId, buses: [StripId]) {
   for bus in buses { Console.print(report.path_text(desk, [source, bus])) }
 }
 
-fn delete(edit plan: Plan, edit input: Input, id: StripId, words: Str) {
+fn delete(edit plan: Plan, edit input: Input, id: StripId, line: [u8]) {
   // It asks just about a bus that has a route in or out, and keeps it only if the answer is no.
   claim Input.confirm.calls.size == Int(is_bus_in_use(old plan.desk, id))
   claim if fails or Input.confirm returned false {
@@ -166,7 +166,7 @@ fn delete(edit plan: Plan, edit input: Input, id: StripId, words: Str) {
     return
   }
 
-  make_change(edit plan, :delete(id), words)
+  make_change(edit plan, :delete(id), line)
 }
 
 spec fn is_bus_in_use(desk: Desk, id: StripId) -> Bool {
