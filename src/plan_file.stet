@@ -55,7 +55,7 @@ fn PlanFile.replace(edit self, contents: [u8]) {
   if file_changes.snapshot(@path).bytes != @seen.bytes { fail io.error(@path, :changed) }
 
   written = Snapshot { bytes: contents }
-  @seen.replace_if_unchanged(@path, contents) catch e {
+  @seen.replace_if_unchanged(@path, contents, mode: 0o666) catch e {
     // A disk can fail once the new file is in place, and a change that's refused mustn't stay in
     // it. If it can't be taken out now, the next save does that.
     if e.reason is not :changed and @holds_bytes(contents) {
