@@ -71,6 +71,10 @@ pub spec fn Change.is_made(self, was: Desk, now: Desk) -> Bool {
 
 // Copies all that this change could replace.
 pub fn Change.excerpt(self, desk: Desk) -> Excerpt {
+  claim every now: Desk {
+    if @is_made(desk, now) { result.leads_back(now, desk) }
+  }
+
   match self {
     :add(_, names) => Excerpt { strips: desk.copy_next_places(names.size) }
     :set_fader(id, _) | :set_muted(id, _) => Excerpt { strips: [desk.copy_strip(id)] }

@@ -58,6 +58,15 @@ pub type Desk {
     }
   }
 
+  // Each strip is in the place that has its number, and no other place is filled.
+  claim every id: StripId {
+    if @strips.get(id) is some(strip) { id_at(@places, strip.number) == id }
+  }
+
+  claim every number: Int {
+    if id_at(@places, number) is some(id) { @strips.get(id)?.number == number }
+  }
+
 pub fn Desk.new() -> Desk { Desk {} }
 
 pub fn Desk.find(self, name: Str) -> StripId? {
@@ -118,6 +127,7 @@ spec fn is_taken(desk: Desk, names: [Text], at: Int) -> Bool {
 // True if `now` is `was`, with a new strip of this kind for each name.
 pub spec fn has_added(was: Desk, now: Desk, kind: Kind, names: [Text]) -> Bool {
   identical(now.routes, was.routes)
+    and now.places.size == was.places.size + names.size
     and (every name in names {
       now.find(name) is some(id) and not was.strips.has(id) and now.strips.get(id)?.name == name
     })
@@ -129,6 +139,7 @@ pub spec fn has_added(was: Desk, now: Desk, kind: Kind, names: [Text]) -> Bool {
           and strip.kind == kind
           and strip.fader == level.unity
           and not strip.is_muted
+          and strip.number >= was.places.size
       } else {
         true
       }

@@ -8,17 +8,79 @@ pub data RouteCopy { from: Int, to: Int, route: Route? }
 
 pub data Excerpt { strips: List<StripCopy> = [], routes: List<RouteCopy> = [] }
 
-pub fn Desk.strip_at(self, number: Int) -> read Strip? { @strips.get(try @id_at(number)) }
+fn id_at(places: [StripId?], number: Int) -> StripId? { try places.get(number) }
 
-pub fn Desk.route_at(self, from: Int, to: Int) -> Route? {
-  @routes.get(try @id_at(from), try @id_at(to))
+fn route_between(places: [StripId?], routes: Routes, from: Int, to: Int) -> Route? {
+  routes.get(try id_at(places, from), try id_at(places, to))
 }
 
-fn Desk.id_at(self, number: Int) -> StripId? { try @places.get(number) }
+fn Desk.strip_at(self, number: Int) -> read Strip? { @strips.get(try id_at(@places, number)) }
+
+fn Desk.route_at(self, from: Int, to: Int) -> Route? { route_between(@places, @routes, from, to) }
+
+// True if they have the same strips in the same order, with the same routes. Only ids may differ.
+pub spec fn is_alike(a: Desk, b: Desk) -> Bool {
+  (every number: Int { a.strip_at(number) == b.strip_at(number) }) and every from: Int {
+    every to: Int { a.route_at(from, to) == b.route_at(from, to) }
+  }
+}
+
+pub spec fn Excerpt.is_from(self, desk: Desk) -> Bool {
+  (every kept in @strips { desk.strip_at(kept.number) == kept.strip })
+    and every kept in @routes { desk.route_at(kept.from, kept.to) == kept.route }
+}
+
+// True if the excerpt is from `was`, and has all that's different in `now`.
+pub spec fn Excerpt.leads_back(self, now: Desk, was: Desk) -> Bool {
+  @is_from(was)
+    and covers_strips(@strips, now, was)
+    and covers_routes(@routes, now, was)
+    and routes_no_new_strip(now, was)
+}
+
+// A strip that has just been added has no routes, so taking it away needs no question.
+spec fn routes_no_new_strip(now: Desk, was: Desk) -> Bool {
+  every from: Int {
+    every to: Int {
+      if now.route_at(from, to) is not none {
+        was.strip_at(from) is not none and was.strip_at(to) is not none
+      }
+    }
+  }
+}
+
+// A strip's name and kind never change.
+spec fn covers_strips(copies: [StripCopy], now: Desk, was: Desk) -> Bool {
+  every number: Int {
+    (now.strip_at(number) == was.strip_at(number) or any kept in copies { kept.number == number })
+      and if now.strip_at(number) is some(a) and was.strip_at(number) is some(b) {
+        a.name == b.name and a.kind == b.kind
+      }
+  }
+}
+
+spec fn covers_routes(copies: [RouteCopy], now: Desk, was: Desk) -> Bool {
+  every from: Int {
+    every to: Int {
+      now.route_at(from, to) == was.route_at(from, to)
+        or any kept in copies { kept.from == from and kept.to == to }
+    }
+  }
+}
 
 // Returns the empty places that the next strips to be added will take.
 pub fn Desk.copy_next_places(self, count: Size) -> List<StripCopy> {
-  List.filled_by(count, at => StripCopy { number: @places.size + at, strip: none })
+  claim every kept in result { kept.strip is none and kept.number >= @places.size }
+  claim every number in @places.size..@places.size + count {
+    any kept in result { kept.number == number }
+  }
+
+  copies = List.filled_by(count, at => StripCopy { number: @places.size + at, strip: none })
+  prove every number in @places.size..@places.size + count {
+    copies[number - @places.size].number == number
+  }
+
+  copies
 }
 
 pub fn Desk.copy_strip(self, id: StripId) -> StripCopy {
@@ -36,27 +98,113 @@ pub fn Desk.copy_route(self, from: StripId, to: StripId) -> RouteCopy {
 
 // Returns true if all that's in the excerpt is still the same on the desk.
 pub fn Desk.agrees_with(self, excerpt: Excerpt) -> Bool {
+  claim result == excerpt.is_from(self)
+
   excerpt.strips.all(kept => @strip_at(kept.number) == kept.strip)
     and excerpt.routes.all(kept => @route_at(kept.from, kept.to) == kept.route)
 }
 
-// Puts the excerpt back. It has to hold all that has changed since it was copied.
-pub fn Desk.restore(edit self, excerpt: Excerpt) {
-  for kept in excerpt.strips { @restore_strip(kept) }
-  for kept in excerpt.routes {
-    from = @id_at(kept.from) else panic("a route's source is back")
-    to = @id_at(kept.to) else panic("a route's bus is back")
-    _ = @routes.remove(from, to)
-    if kept.route is some(route) { _ = @routes.add(from, to, route) }
+// Puts the excerpt back. There's no search for a loop, since `was` had none.
+pub fn Desk.restore(edit self, excerpt: Excerpt, was: ProofOnly<Desk>) {
+  proved require excerpt.leads_back(self, was)
+  claim is_alike(self, was)
+
+  for at, kept in excerpt.strips {
+    invariant covers_strips(excerpt.strips, self, was) and covers_routes(excerpt.routes, self, was)
+    invariant routes_no_new_strip(self, was)
+    invariant every done in excerpt.strips[..at] { @strip_at(done.number) == done.strip }
+
+    @restore_strip(kept, was)
   }
+
+  @restore_routes(excerpt.routes, was)
 }
 
-fn Desk.restore_strip(edit self, kept: StripCopy) {
-  match (@id_at(kept.number), kept.strip) {
+fn Desk.restore_strip(edit self, kept: StripCopy, was: ProofOnly<Desk>) {
+  proved require was.strip_at(kept.number) == kept.strip and routes_no_new_strip(self, was)
+  proved require if @strip_at(kept.number) is some(a) and kept.strip is some(b) {
+    a.name == b.name and a.kind == b.kind
+  }
+
+  claim every number: Int {
+    @strip_at(number)
+      == if number == kept.number { kept.strip } else { (old self).strip_at(number) }
+  }
+
+  claim every from: Int {
+    every to: Int {
+      @route_at(from, to) == (old self).route_at(from, to)
+        or @route_at(from, to) == was.route_at(from, to)
+    }
+  }
+
+  match (id_at(@places, kept.number), kept.strip) {
     (some(id), some(strip)) => @strips.at(id) = strip
     (some(id), none) => @remove(id)
     (none, some(strip)) => @places[kept.number] =
       @strips.add(unicode.name_key(strip.name), strip) else panic("its name is free again")
     (none, none) => {}
   }
+}
+
+fn Desk.restore_routes(edit self, copies: [RouteCopy], was: ProofOnly<Desk>) {
+  proved require every number: Int { @strip_at(number) == was.strip_at(number) }
+  proved require every kept in copies { was.route_at(kept.from, kept.to) == kept.route }
+  proved require covers_routes(copies, self, was)
+  claim is_alike(self, was)
+
+  for at, kept in copies {
+    invariant @routes.joins(@strips.by_id, @strips.by_id)
+    invariant every done in copies[..at] {
+      route_between(@places, @routes, done.from, done.to) == done.route
+    }
+
+    invariant every from: Int {
+      every to: Int {
+        route_between(@places, @routes, from, to) == was.route_at(from, to)
+          or route_between(@places, @routes, from, to) == (old self).route_at(from, to)
+      }
+    }
+
+    from = id_at(@places, kept.from) else panic("a route's source is back")
+    to = id_at(@places, kept.to) else panic("a route's bus is back")
+    _ = @routes.remove(from, to)
+    if kept.route is some(route) { _ = @routes.add(from, to, route) }
+  }
+
+  prove every from: Int {
+    every to: Int {
+      route_between(@places, @routes, from, to) == was.route_at(from, to)
+    }
+  }
+
+  prove every from: StripId {
+    every to: StripId {
+      if @routes.has(from, to) {
+        was.routes.has(twin(old self, was, from), twin(old self, was, to))
+      }
+    }
+  }
+
+  prove every chain: List<StripId> { not routing.is_loop(@routes, chain) } by {
+    no_loop_among_twins(old self, was, @routes, chain)
+  }
+}
+
+// The id that this strip's place has in `was`.
+spec fn twin(now: Desk, was: Desk, id: StripId) -> StripId {
+  strip = now.strips.get(id) else return id
+  id_at(was.places, strip.number) else id
+}
+
+proof fn no_loop_among_twins(now: Desk, was: Desk, routes: Routes, chain: List<StripId>) {
+  require every from: StripId {
+    every to: StripId {
+      if routes.has(from, to) { was.routes.has(twin(now, was, from), twin(now, was, to)) }
+    }
+  }
+
+  claim not routing.is_loop(routes, chain)
+
+  prove not routing.is_loop(was.routes, chain.map(id => twin(now, was, id)))
 }

@@ -6,7 +6,7 @@ import ./command { Command, Refused, Verb }
 import ./desk { Desk, StripId, has_removed }
 import ./input { Input }
 import ./output
-import ./plan { Plan }
+import ./plan { Plan, is_recorded, is_unchanged, is_undone }
 import ./report
 import ./routing { Routes }
 
@@ -14,15 +14,15 @@ pub type Next = go_on | quit
 
 pub fn run_line(edit plan: Plan, edit input: Input, line: [u8]) -> Next {
   // A command that's refused leaves the desk as it was.
-  claim if fails { identical(plan, old plan) }
+  claim if fails { is_unchanged(old plan, plan) }
 
   // Any other line does just what it was read as.
   claim if succeeds {
     any command.parse(_, _) returned read_as {
       if read_as is some(parsed) {
-        is_carried_out(parsed, old plan.desk, plan.desk)
+        is_carried_out(parsed, line, old plan, plan)
       } else {
-        identical(plan, old plan)
+        is_unchanged(old plan, plan)
       }
     }
   }
@@ -32,8 +32,8 @@ pub fn run_line(edit plan: Plan, edit input: Input, line: [u8]) -> Next {
 }
 
 fn run(edit plan: Plan, edit input: Input, parsed: Command, line: [u8]) -> Next {
-  claim if fails { identical(plan, old plan) }
-  claim if succeeds { is_carried_out(parsed, old plan.desk, plan.desk) }
+  claim if fails { is_unchanged(old plan, plan) }
+  claim if succeeds { is_carried_out(parsed, line, old plan, plan) }
   claim if succeeds and parsed is :change(:delete(id)) {
     not plan.desk.strips.has(id) or Input.confirm returned false
   }
@@ -68,14 +68,16 @@ fn run(edit plan: Plan, edit input: Input, parsed: Command, line: [u8]) -> Next 
   :go_on
 }
 
-// True if the command has made its own change to the desk, and no other.
-spec fn is_carried_out(parsed: Command, was: Desk, now: Desk) -> Bool {
+// True if the command has made its own change to the desk and no other, and `undo` knows of it.
+spec fn is_carried_out(parsed: Command, line: [u8], was: Plan, now: Plan) -> Bool {
   match parsed {
-    :change(change) => change.is_made(was, now) or (change is :delete(_) and identical(now, was))
-    :tick_buses(source) =>
-      identical(now.strips, was.strips) and changes_only_ticks(was.routes, now.routes, source)
-    :undo => true
-    :gains(_) | :show | :help | :quit => identical(now, was)
+    :change(change) => (change.is_made(was.desk, now.desk) and is_recorded(was, now, line))
+      or (change is :delete(_) and is_unchanged(was, now))
+    :tick_buses(source) => identical(now.desk.strips, was.desk.strips)
+      and changes_only_ticks(was.desk.routes, now.desk.routes, source)
+      and is_recorded(was, now, line)
+    :undo => is_undone(was, now)
+    :gains(_) | :show | :help | :quit => is_unchanged(was, now)
   }
 }
 
@@ -91,6 +93,11 @@ spec fn changes_only_ticks(was: Routes, now: Routes, source: StripId) -> Bool {
 }
 
 fn make_change(edit plan: Plan, change: Change, line: [u8]) {
+  claim if fails { is_unchanged(old plan, plan) }
+  claim if succeeds {
+    change.is_made(old plan.desk, plan.desk) and is_recorded(old plan, plan, line)
+  }
+
   removals = describe_removals(plan.desk, change)
   plan.make(change, line)
   for removal in removals { Console.print(removal) }
@@ -155,9 +162,9 @@ fn delete(edit plan: Plan, edit input: Input, id: StripId, line: [u8]) {
   // It asks just about a bus that has a route in or out, and keeps it only if the answer is no.
   claim Input.confirm.calls.size == Int(is_bus_in_use(old plan.desk, id))
   claim if fails or Input.confirm returned false {
-    identical(plan, old plan)
+    is_unchanged(old plan, plan)
   } else {
-    has_removed(old plan.desk, plan.desk, id)
+    has_removed(old plan.desk, plan.desk, id) and is_recorded(old plan, plan, line)
   }
 
   desk = plan.desk
