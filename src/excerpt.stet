@@ -25,6 +25,30 @@ pub spec fn is_alike(a: Desk, b: Desk) -> Bool {
   }
 }
 
+// The same, in a user's terms: each name has its kind, place, fader and mute, and its routes.
+pub proof fn alike_by_name(a: Desk, b: Desk, name: Str, bus: Str) {
+  require is_alike(a, b)
+  claim strip_named(a, name) == strip_named(b, name)
+  claim route_named(a, name, bus) == route_named(b, name, bus)
+
+  same_strip(a, b, name)
+  same_strip(a, b, bus)
+}
+
+proof fn same_strip(a: Desk, b: Desk, name: Str) {
+  require is_alike(a, b)
+  claim strip_named(a, name) == strip_named(b, name)
+
+  prove if strip_named(a, name) is some(strip) { b.strip_at(strip.number) == strip }
+  prove if strip_named(b, name) is some(strip) { a.strip_at(strip.number) == strip }
+}
+
+spec fn strip_named(desk: Desk, name: Str) -> Strip? { desk.strips.get(try desk.find(name)) }
+
+spec fn route_named(desk: Desk, source: Str, bus: Str) -> Route? {
+  desk.routes.get(try desk.find(source), try desk.find(bus))
+}
+
 pub spec fn Excerpt.is_from(self, desk: Desk) -> Bool {
   (every kept in @strips { desk.strip_at(kept.number) == kept.strip })
     and every kept in @routes { desk.route_at(kept.from, kept.to) == kept.route }

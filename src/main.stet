@@ -6,9 +6,12 @@ import ./command { Refused }
 import ./input { Input }
 import ./output
 import ./plan { Plan }
-import ./plan_file { BadLine }
+import ./plan_file { BadLine, PlanFile }
 import ./report
 import ./session
+
+// Only saving writes to a file.
+claim never uses files except [files.read, PlanFile.save]
 
 // Plans a mixing desk's routing and gains. It reads commands, which `help` lists.
 data Options {

@@ -19,6 +19,8 @@ pub type Plan {
     @steps[at - 1].replaced.leads_back(@steps[at].was, @steps[at - 1].was)
   }
 
+  claim every method { (@file is none) == (old @file is none) }
+
 pub fn Plan.new() -> Plan { Plan {} }
 
 pub fn Plan.open(path: Path) -> Plan {
@@ -33,6 +35,13 @@ pub fn Plan.make(edit self, change: Change, line: [u8]) {
   claim if succeeds {
     change.is_made(old @desk, @desk) and is_recorded(old self, self, line)
   }
+
+  // A desk that's different has been saved, and nothing else is.
+  claim if succeeds and @file is not none and not is_alike(@desk, old @desk) {
+    any PlanFile.save(_, saved) returned _ { identical(saved, @desk) }
+  }
+
+  claim before PlanFile.save(_, saved) { not is_alike(saved, old @desk) }
 
   spec was = @desk
   replaced = change.excerpt(@desk)
@@ -53,6 +62,10 @@ pub fn Plan.undo(edit self) -> List<u8> {
   claim if fails { is_unchanged(old self, self) }
   claim if succeeds {
     is_undone(old self, self) and result == (old @steps).last()?.line
+  }
+
+  claim if succeeds and @file is not none {
+    any PlanFile.save(_, saved) returned _ { identical(saved, @desk) }
   }
 
   // It's only refused if there's nothing to undo, or it can't be saved.

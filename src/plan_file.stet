@@ -33,6 +33,32 @@ pub fn PlanFile.holds(self, desk: Desk) -> Bool {
 
 // Replaces the file in one step, unless something else has changed it.
 pub fn PlanFile.save(edit self, desk: Desk) {
+  claim @notes == old @notes
+  claim never uses files except [
+    files.read,
+    Snapshot.replace_if_unchanged,
+    Snapshot.remove_if_unchanged,
+  ]
+  claim if succeeds {
+    any Snapshot.replace_if_unchanged(_, _, contents, _) returned _ {
+      @seen.bytes == contents and any plan_lines(shown) returned lines {
+        identical(shown, desk) and contents == @notes + lines
+      }
+    }
+  }
+
+  // It only writes the notes and a plan over what it last saw, or takes that back.
+  claim before Snapshot.replace_if_unchanged(expected, _, contents, _) {
+    (expected.bytes == old @seen.bytes and contents.starts_with(old @notes))
+      or (old @seen.bytes == contents
+        and any Snapshot.replace_if_unchanged(_, _, tried, _) failed { expected.bytes == tried })
+  }
+
+  claim before Snapshot.remove_if_unchanged(expected, _) {
+    old @seen.bytes is none
+      and any Snapshot.replace_if_unchanged(_, _, tried, _) failed { expected.bytes == tried }
+  }
+
   // Replies to a pipe are buffered, so a kill could otherwise leave the file many changes ahead of
   // them.
   if Stdout.flush() is :failed(_) {

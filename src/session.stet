@@ -98,6 +98,9 @@ fn make_change(edit plan: Plan, change: Change, line: [u8]) {
     change.is_made(old plan.desk, plan.desk) and is_recorded(old plan, plan, line)
   }
 
+  // No reply is printed until the change has been made, and so saved.
+  claim before Console.print(_) { Plan.make returned _ }
+
   removals = describe_removals(plan.desk, change)
   plan.make(change, line)
   for removal in removals { Console.print(removal) }
