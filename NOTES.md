@@ -56,5 +56,9 @@ None.
   opens to the same desk.
 - A note keeps its bytes, even if they aren't UTF-8 or it ends in CR LF. A byte-order mark at the
   top of the file is dropped.
+- With a FILE, a change is refused if the replies to earlier ones couldn't be printed, so that the
+  file never runs ahead of them (rule 12).
+- If the disk fails once the new file is in place, the change is refused and the old file is put
+  back. If that fails too, the file has the refused change until the next save.
 - Undoing the change that created the file leaves an empty file.
 - Undoing a round of ticks prints the command that began it, as in `undid route Kick`.
