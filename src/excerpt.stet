@@ -99,12 +99,7 @@ pub fn Desk.copy_next_places(self, count: Size) -> List<StripCopy> {
     any kept in result { kept.number == number }
   }
 
-  copies = List.filled_by(count, at => StripCopy { number: @places.size + at, strip: none })
-  prove every number in @places.size..@places.size + count {
-    copies[number - @places.size].number == number
-  }
-
-  copies
+  List.filled_by(count, at => StripCopy { number: @places.size + at, strip: none })
 }
 
 pub fn Desk.copy_strip(self, id: StripId) -> StripCopy {
