@@ -37,6 +37,7 @@ fn Change.try_to_apply(self, edit desk: Desk) {
     :set_fader(id, fader) => desk.set_fader(id, fader)
     :set_muted(id, is_muted) => desk.set_muted(id, is_muted)
     :route(source, buses) => desk.connect(source, buses)
+    // allow(slow-guard): it looks up each ticked bus once.
     :route_only(source, buses) => desk.connect_only(source, buses)
     // Changing only the level of a send keeps its tap.
     :send(source, bus, level, tap) => desk.send(source, bus, Route {
