@@ -23,6 +23,8 @@ None.
     last change that was acknowledged, or after the change that was under way.
 13. Saving never loses my notes, or a change that something else had already made to the file.
 14. After `undo`, `show` and `gains` print exactly what they did before that change.
+15. After a copy, TO is fed by just the sources that feed FROM, each with the same level and tap.
+16. A copy changes nothing on my desk but the routes into TO.
 
 ## Other rules
 - Part of a name is completed or suggested, but never acted on.
@@ -62,3 +64,9 @@ None.
   back. If that fails too, the file has the refused change until the next save.
 - Undoing the change that created the file leaves an empty file.
 - Undoing a round of ticks prints the command that began it, as in `undid route Kick`.
+- If TO feeds FROM, directly or through other buses, a copy would make a loop (rule 1). The whole
+  copy is refused, and no source is left out to make it fit (rule 15).
+- If FROM feeds TO, a copy drops that route like any other that FROM's mix doesn't have.
+- A copy prints `SOURCE no longer feeds TO` for each source that it dropped, and then every route
+  into TO, even if TO already had that mix.
+- A muted or silent route counts as feeding FROM, so a mix that has only those can be copied.
