@@ -99,6 +99,8 @@ fn explain(desk: Desk, refusal: Refusal) -> Text {
     :name_taken(name) => "the name {name} is taken"
     :not_a_bus(id) => "{desk.name_of(id)} is a track, and only a bus can be fed"
     :not_routed(source, bus) => "{desk.name_of(source)} doesn't feed {desk.name_of(bus)}"
+    :same_bus(id) => "can't copy {desk.name_of(id)} to itself"
+    :not_fed(id) => "nothing feeds {desk.name_of(id)}"
   }
 }
 

@@ -25,7 +25,12 @@ pub data Strip {
 
 pub type StripId = Id<Strip>
 
-pub type Refusal = name_taken(Text) | not_a_bus(StripId) | not_routed(from: StripId, to: StripId)
+pub type Refusal =
+  | name_taken(Text)
+  | not_a_bus(StripId)
+  | not_routed(from: StripId, to: StripId)
+  | same_bus(StripId)
+  | not_fed(StripId)
 
 // Strips are keyed by `unicode.name_key`, so that case doesn't matter in a name. `places` has the
 // id of the strip with each number, or none once that's deleted.
@@ -240,6 +245,17 @@ pub fn Desk.disconnect(edit self, source: StripId, buses: [StripId]) {
   }
 
   routing.disconnect(edit @routes, source, buses)
+}
+
+// Gives `target` the mix that `original` has, in place of its own.
+pub fn Desk.copy_mix(edit self, original: StripId, target: StripId) fails Refusal | Feedback {
+  require @strips.has(original), @strips.has(target)
+
+  if not @strips.at(original).kind.is_bus { fail Refusal.not_a_bus(original) }
+  if not @strips.at(target).kind.is_bus { fail Refusal.not_a_bus(target) }
+  if original == target { fail Refusal.same_bus(original) }
+  if @routes.lefts_of(original).is_empty() { fail Refusal.not_fed(original) }
+  routing.copy_mix(edit @routes, original, target)
 }
 
 // Returns the strips that are routed to this bus.

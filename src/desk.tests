@@ -95,3 +95,45 @@ test "a deletion keeps the order, and a new strip with the old name has no route
   expect names(desk, desk.ids()) == "Kick B C Mains A"
   expect desk.fed_by("Kick") == "B C" and desk.fed_by("A") == ""
 }
+
+fn copy_mix(edit desk: Desk, original: Str, target: Str) {
+  desk.copy_mix(id(desk, original), id(desk, target))
+}
+
+fn Desk.feeders(self, bus: Str) -> Text { names(self, @feeders_of(id(self, bus))) }
+
+test "a copy replaces a bus's mix, even if the other bus was in it" {
+  var desk = small_desk()
+  send(edit desk, "Kick", "B", :off, :pre)
+  connect(edit desk, "A", "B")
+  connect(edit desk, "Kick", "C")
+  connect(edit desk, "B", "C")
+  connect(edit desk, "C", "Mains")
+  copy_mix(edit desk, "B", "C")
+  expect desk.feeders("C") == "Kick A" and desk.feeders("B") == "Kick A"
+  expect desk.routes.get(id(desk, "Kick"), id(desk, "C")) == Route { level: :off, tap: :pre }
+  expect desk.routes.get(id(desk, "A"), id(desk, "C")) == routing.plain
+  expect desk.fed_by("C") == "Mains"
+}
+
+test "a copy needs two buses, and a mix to copy" {
+  var desk = small_desk()
+  connect(edit desk, "Kick", "A")
+  expect copy_mix(edit desk, "Kick", "A") fails :not_a_bus(_)
+  expect copy_mix(edit desk, "A", "Kick") fails :not_a_bus(_)
+  expect copy_mix(edit desk, "A", "A") fails :same_bus(_)
+  expect copy_mix(edit desk, "B", "A") fails :not_fed(_)
+  expect desk.feeders("A") == "Kick"
+}
+
+test "a copy to a bus that leads to the other is refused whole, with the way back" {
+  var desk = small_desk()
+  connect(edit desk, "Kick", "Mains")
+  connect(edit desk, "A", "B")
+  send(edit desk, "B", "C", :off, :pre)
+  connect(edit desk, "C", "Mains")
+  (target, way_back) = each(("B", "B C"), ("C", "C"))
+  chain = ids(desk, way_back)
+  expect copy_mix(edit desk, "Mains", target) fails routing.Feedback(found) and found.chain == chain
+  expect desk.feeders("B") == "A" and desk.feeders("C") == "B"
+}

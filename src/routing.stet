@@ -173,6 +173,22 @@ pub fn disconnect(edit routes: Routes, source: StripId, buses: [StripId]) {
   }
 }
 
+// Replaces the routes into `target` with copies of those into `original`, or else changes none.
+pub fn copy_mix(edit routes: Routes, original: StripId, target: StripId) {
+  // One search does for all of the sources, since `target` leads to one of them just if it leads
+  // to `original`.
+  found = upstream(routes, original)
+  if found.has(target) {
+    chain = way_down(routes, found, target, original)
+    fail Feedback { chain: chain[..chain.size - 1] }
+  }
+
+  routes.remove_right(target)
+  for source in routes.lefts_of(original) {
+    _ = routes.add(source, target, routes.at(source, original))
+  }
+}
+
 // True if `now` has the routes of `was`, unchanged, and otherwise just plain ones from `source` to
 // `buses`.
 pub spec fn adds_only(was: Routes, now: Routes, source: StripId, buses: [StripId]) -> Bool {
