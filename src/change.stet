@@ -15,6 +15,7 @@ pub type Change =
   | route_only(source: StripId, buses: List<StripId>)
   | send(source: StripId, bus: StripId, level: Level, tap: Tap?)
   | unroute(source: StripId, buses: List<StripId>)
+  | copy_mix(original: StripId, target: StripId)
   | delete(StripId)
 
 pub fn Change.apply(self, edit desk: Desk) {
@@ -45,6 +46,7 @@ fn Change.try_to_apply(self, edit desk: Desk) {
       tap: tap else desk.routes.get(source, bus)?.tap else :post,
     })
     :unroute(source, buses) => desk.disconnect(source, buses)
+    :copy_mix(original, target) => desk.copy_mix(original, target)
     :delete(id) => desk.remove(id)
   }
 }
@@ -66,6 +68,8 @@ pub spec fn Change.is_made(self, was: Desk, now: Desk) -> Bool {
     }
     :unroute(source, buses) =>
       has_same_strips and routing.removes_only(was.routes, now.routes, source, buses)
+    :copy_mix(original, target) =>
+      has_same_strips and routing.copies_only(was.routes, now.routes, original, target)
     :delete(id) => has_removed(was, now, id)
   }
 }
@@ -86,6 +90,11 @@ pub fn Change.excerpt(self, desk: Desk) -> Excerpt {
       routes: (buses + desk.routes.rights_of(source)).map(bus => desk.copy_route(source, bus)),
     }
     :send(source, bus, _, _) => Excerpt { routes: [desk.copy_route(source, bus)] }
+    :copy_mix(original, target) => Excerpt {
+      routes: (desk.routes.lefts_of(original) + desk.routes.lefts_of(target)).map(
+        source => desk.copy_route(source, target)
+      ),
+    }
     :delete(id) => Excerpt {
       strips: [desk.copy_strip(id)],
       routes: desk.routes.lefts_of(id).map(feeder => desk.copy_route(feeder, id))

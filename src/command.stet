@@ -15,6 +15,7 @@ pub table Verb | operands: Str                  | summary: Str {
   route        | "SOURCE [BUS...]"              | "route post-fader at 0 dB, or tick buses in a list"
   send         | "SOURCE BUS DB [pre|post]"     | "set a send, before or after the fader"
   unroute      | "SOURCE BUS..."                | "remove routes or sends"
+  copy         | "FROM TO"                      | "give the bus TO the mix that FROM has"
   delete       | "NAME"                         | "delete a track or a bus, and its routes"
   undo         | ""                             | "take back the last change"
   gains        | "[OUTPUT...]"                  | "print each output's gain from every track"
@@ -69,6 +70,7 @@ fn parse_change(desk: Desk, verb: Verb, operands: [Str]) -> Change {
     (:send, [source, bus, db, tap]) =>
       :send(find(desk, source), find(desk, bus), parse_level(db), parse_tap(tap))
     (:unroute, [source, _, ..]) => :unroute(find(desk, source), find_all(desk, operands[1..]))
+    (:copy, [from, to]) => :copy_mix(find(desk, from), find(desk, to))
     (:delete, [name]) => :delete(find(desk, name))
     else => fail Refused { message: "usage: {verb.usage()}" }
   }

@@ -151,6 +151,6 @@ fn may_be_in_plan(change: Change) -> Bool {
   match change {
     :add(_, _) | :set_fader(_, _) | :route(_, _) | :send(_, _, _, _) => true
     :set_muted(_, is_muted) => is_muted
-    :route_only(_, _) | :unroute(_, _) | :delete(_) => false
+    :route_only(_, _) | :unroute(_, _) | :copy_mix(_, _) | :delete(_) => false
   }
 }

@@ -234,6 +234,16 @@ pub spec fn sets_only(
   }
 }
 
+// True if the routes into `target` are just those that went into `original`, with the same
+// settings, and the rest are as they were.
+pub spec fn copies_only(was: Routes, now: Routes, original: StripId, target: StripId) -> Bool {
+  every from: StripId {
+    every to: StripId {
+      now.get(from, to) == was.get(from, if to == target { original } else { to })
+    }
+  }
+}
+
 // Each new route leaves the strips that were found, and no route enters them. So a signal that has
 // taken a new route can't get back.
 proof fn no_new_loop(was: Routes, now: Routes, found: Upstream, chain: [StripId]) {

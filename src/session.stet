@@ -112,6 +112,9 @@ fn make_change(edit plan: Plan, change: Change, line: [u8]) {
       Console.print("{desk.name_of(id)} {if is_muted { "muted" } else { "unmuted" }}")
     :route(source, buses) | :route_only(source, buses) => print_routes(desk, source, buses)
     :send(source, bus, _, _) => print_routes(desk, source, [bus])
+    :copy_mix(_, target) => for source in desk.feeders_of(target) {
+      print_routes(desk, source, [target])
+    }
     :unroute(_, _) | :delete(_) => {}
   }
 }
@@ -122,6 +125,9 @@ fn describe_removals(desk: Desk, change: Change) -> List<Text> {
     :route_only(source, buses) =>
       describe_unrouted(desk, source, desk.buses_of(source).filter(bus => not buses.has(bus)))
     :unroute(source, buses) => describe_unrouted(desk, source, buses)
+    :copy_mix(original, target) => desk.feeders_of(target)
+      .filter(source => not desk.routes.has(source, original))
+      .flat_map(source => describe_unrouted(desk, source, [target]))
     :delete(id) => ["deleted {desk.name_of(id)}"]
     else => []
   }
