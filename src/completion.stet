@@ -31,7 +31,7 @@ fn choices_after(desk: Desk, words: [Str]) -> List<Text> {
     (:add, 1) => return Kind.all.map(kind => kind.name)
     (:send, 4) => return Tap.all.map(tap => tap.name)
     (:fader | :mute | :unmute | :route | :send | :unroute | :delete, 1) => desk.ids()
-    (:route, _) | (:send, 2) => desk.buses()
+    (:route, _) | (:send, 2) | (:copy, 1 | 2) => desk.buses()
     (:unroute, _) => desk.buses_of(desk.find(words[1]) else return [])
     (:gains, _) => desk.outputs()
     else => return []

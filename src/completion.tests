@@ -20,6 +20,13 @@ test "each position offers only what fits there" {
   expect offered(each("add track ", "fader Kick ", "unroute Nobody ", "solo ")) == ""
 }
 
+test "copy is offered, and then a bus for each of its two names" {
+  expect offered("cop") == "copy"
+  expect offered("copy ") == "A B C Mains"
+  expect offered("COPY b ") == "A C Mains"
+  expect offered("copy A B ") == ""
+}
+
 test "names are ranked against any of their letters, in either case" {
   expect offered("fader VX") == "Vox LeadVox"
   expect offered("mute Kick\nfader lv") == "LeadVox"
