@@ -5,7 +5,7 @@ import server/scenarios {
   CommandResult, HostProcess, becomes_true, check_all_or_nothing, check_concurrent, main_host,
   read_file, read_file_bytes, remove_file, set_disk_fault, run_command, start_command, write_file,
 }
-import ./model { Model, Step }
+import ./model { Model, Name, Step }
 
 fn with_tool(scene: fn()) { scenarios.run(main, autostart: false, scene) }
 
@@ -1389,5 +1389,30 @@ test "help lists copy, and a plan can't have it" with scenarios {
       exit_code: 2,
       stderr: "bad.mix line 4: a plan can only have add, fader, mute, route and send\n",
     }
+  })
+}
+
+// Random steps seldom copy one fed bus to another, so this tries every pair on the desk they leave.
+test "each copy prints and leaves what a plain model does" (steps: List<Step>) with scenarios {
+  var expected = Model.new()
+  for step in mesh + steps { expected.apply(step) }
+  with_tool(() => {
+    var stdout = run_command("", input: expected.script).stdout
+    for original in Name.all {
+      for target in Name.all {
+        was = expected.plan()
+        stdout += expected.copy_with_replies(original, target)
+        if expected.plan() != was {
+          stdout += expected.look()
+          stdout += expected.undo() else panic("the copy was a change")
+        }
+      }
+    }
+
+    stdout += expected.look()
+    ran = run_command("", input: expected.script)
+    expect ran.stdout == stdout
+    expect ran.stderr.lines().map(line => "{line.cut(':').0}")
+      == expected.refused_lines.map(number => "line {number}")
   })
 }

@@ -28,6 +28,7 @@ pub type Step =
   | unroute(Name, Name)
   | unroute_two(Name, Name, Name)
   | unroute_all(Name)
+  | copy_mix(Name, Name)
   | delete_but_keep(Name)
   | delete_and_add(Name)
   | undo
@@ -130,6 +131,7 @@ fn Model.take_step(edit self, step: Step) {
     :unroute(from, to) => @unroute(from, [to])
     :unroute_two(from, first, second) => @unroute(from, [first, second])
     :unroute_all(from) => @unroute(from, @order.filter(to => @is_linked(from, to)))
+    :copy_mix(original, target) => @copy_mix(original, target)
     :delete_but_keep(name) => if @is_bus_in_use(name) { @script += "delete {name}\nno\n" }
     :delete_and_add(name) => {
       @script += "delete {name}\n"
@@ -145,6 +147,44 @@ fn Model.unroute(edit self, from: Name, buses: [Name]) {
   @script += "unroute {from} {buses.map(bus => bus.name).join(" ")}\n"
   if buses.is_empty() or not buses.all(to => @is_linked(from, to)) { return @refuse() }
   @links.retain(link => link.from != from or not buses.has(link.to))
+}
+
+// Makes the copy, and then looks for a loop in what that leaves.
+fn Model.copy_mix(edit self, original: Name, target: Name) {
+  @script += "copy {original} {target}\n"
+  if original == target or original.kind == "track" or target.kind == "track" { return @refuse() }
+  copies = @links.filter(link => link.to == original).map(link => Link { ..link, to: target })
+  links = @links.filter(link => link.to != target) + copies
+  if copies.is_empty() or has_loop(links) { return @refuse() }
+  @links = links
+}
+
+// Only a loop lets a walk take as many steps as there are names.
+fn has_loop(links: [Link]) -> Bool {
+  var reached = Name.all.map(name => name)
+  for _ in Name.all {
+    reached = links.filter(link => reached.has(link.from)).map(link => link.to)
+  }
+
+  not reached.is_empty()
+}
+
+// Takes a copy as a step, and returns what it should print.
+pub fn Model.copy_with_replies(edit self, original: Name, target: Name) -> Text {
+  was = copy self
+  @apply(:copy_mix(original, target))
+  if @refused_lines != was.refused_lines { return "" }
+
+  var dropped = "", routes = ""
+  for source in @order {
+    if @links.first_where(link => link.from == source and link.to == target) is some(link) {
+      routes += "{source} {link.arrow()} {target}\n"
+    } else if was.is_linked(source, target) {
+      dropped += "{source} no longer feeds {target}\n"
+    }
+  }
+
+  dropped + routes
 }
 
 fn Model.is_bus_in_use(self, name: Name) -> Bool {
@@ -171,18 +211,21 @@ fn Model.paths(self, from: Name, to: Name) -> List<(Text, F64)> {
   for bus in @order {
     link = @links.first_where(link => link.from == from and link.to == bus) else continue
     db = mute + link.level.db + if link.is_pre { 0.0 } else { fader }
-    arrow = if link.is_pre {
-      "-[{link.level.typed} pre]->"
-    } else if link.level != :unity {
-      "-[{link.level.typed} post]->"
-    } else {
-      "->"
-    }
-
+    arrow = link.arrow()
     for (rest, rest_db) in @paths(bus, to) { found.push(("{from} {arrow} {rest}", db + rest_db)) }
   }
 
   found
+}
+
+fn Link.arrow(self) -> Text {
+  if @is_pre {
+    "-[{@level.typed} pre]->"
+  } else if @level != :unity {
+    "-[{@level.typed} post]->"
+  } else {
+    "->"
+  }
 }
 
 fn signed(db: F64) -> Text {
