@@ -250,12 +250,37 @@ pub fn Desk.disconnect(edit self, source: StripId, buses: [StripId]) {
 // Gives `target` the mix that `original` has, in place of its own.
 pub fn Desk.copy_mix(edit self, original: StripId, target: StripId) fails Refusal | Feedback {
   require @strips.has(original), @strips.has(target)
+  claim if fails { identical(self, old self) }
+  claim fails Refusal == not may_copy(old self, original, target)
+  claim if fails Feedback(feedback) { feedback.is_real_for_copy(old @routes, original, target) }
+  claim if succeeds { routing.copies_only(old @routes, @routes, original, target) }
+  claim identical(@strips, old @strips)
+
+  // The two buses end up with the same mix, and a bus that had a mix is never left without one.
+  claim if succeeds {
+    every source: StripId { @routes.get(source, target) == @routes.get(source, original) }
+  }
+
+  claim every bus: StripId {
+    if is_fed(old self, bus) { is_fed(self, bus) }
+  }
 
   if not @strips.at(original).kind.is_bus { fail Refusal.not_a_bus(original) }
   if not @strips.at(target).kind.is_bus { fail Refusal.not_a_bus(target) }
   if original == target { fail Refusal.same_bus(original) }
   if @routes.lefts_of(original).is_empty() { fail Refusal.not_fed(original) }
   routing.copy_mix(edit @routes, original, target)
+}
+
+spec fn may_copy(desk: Desk, original: StripId, target: StripId) -> Bool {
+  original != target
+    and desk.strips.get(original)?.kind != :track
+    and desk.strips.get(target)?.kind != :track
+    and is_fed(desk, original)
+}
+
+spec fn is_fed(desk: Desk, bus: StripId) -> Bool {
+  any source: StripId { desk.routes.has(source, bus) }
 }
 
 // Returns the strips that are routed to this bus.

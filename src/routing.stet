@@ -137,6 +137,18 @@ pub spec fn Feedback.is_real(self, routes: Routes, source: StripId, buses: [Stri
   any bus in buses { leads(routes, @chain, bus, source) }
 }
 
+// True if the chain leads from `target` to a source that a copy would route back into it.
+pub spec fn Feedback.is_real_for_copy(
+  self,
+  routes: Routes,
+  original: StripId,
+  target: StripId,
+) -> Bool {
+  @chain.last() is some(source)
+    and routes.has(source, original)
+    and leads(routes, @chain, target, source)
+}
+
 // Gives `source` a plain route to each of `buses` that it doesn't feed yet, or else to none of
 // them.
 pub fn connect(edit routes: Routes, source: StripId, buses: [StripId]) {
@@ -175,6 +187,12 @@ pub fn disconnect(edit routes: Routes, source: StripId, buses: [StripId]) {
 
 // Replaces the routes into `target` with copies of those into `original`, or else changes none.
 pub fn copy_mix(edit routes: Routes, original: StripId, target: StripId) {
+  proved require has_no_loop(routes) and original != target
+  claim has_no_loop(routes)
+  claim if fails { identical(routes, old routes) }
+  claim if fails Feedback(feedback) { feedback.is_real_for_copy(routes, original, target) }
+  claim if succeeds { copies_only(old routes, routes, original, target) }
+
   // One search does for all of the sources, since `target` leads to one of them just if it leads
   // to `original`.
   found = upstream(routes, original)
@@ -184,8 +202,26 @@ pub fn copy_mix(edit routes: Routes, original: StripId, target: StripId) {
   }
 
   routes.remove_right(target)
-  for source in routes.lefts_of(original) {
+  sources = routes.lefts_of(original)
+  for at, source in sources {
+    invariant every from: StripId {
+      every to: StripId {
+        routes.get(from, to)
+          == if to != target {
+            (old routes).get(from, to)
+          } else if sources[..at].has(from) {
+            (old routes).get(from, original)
+          } else {
+            none
+          }
+      }
+    }
+
     _ = routes.add(source, target, routes.at(source, original))
+  }
+
+  prove every chain: List<StripId> { not is_loop(routes, chain) } by {
+    no_new_loop(old routes, routes, found, chain)
   }
 }
 
