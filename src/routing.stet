@@ -295,7 +295,10 @@ proof fn no_new_loop(was: Routes, now: Routes, found: Upstream, chain: [StripId]
   if is_loop(now, chain) {
     // A loop lies wholly among the strips that were found, or wholly outside them.
     prove every i in 0..chain.size { found.has(chain[i]) == found.has(chain[0]) } by {
+      // If the loop starts outside them, so is this strip.
       stays_out(now, found, chain, 0, i)
+
+      // If this strip is outside them, so is the loop's end, which is its start.
       stays_out(now, found, chain, i, chain.size - 1)
     }
 
