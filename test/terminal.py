@@ -6,10 +6,13 @@ import pty
 import select
 import signal
 import time
+from contextlib import suppress
+from pathlib import Path
 
 CTRL_C, CTRL_D = "\x03", "\x04"
 FAREWELL = "# To carry on another time, paste these lines at the prompt.\n"
 STOPPED = "# stopped by Ctrl-C, so that's incomplete\n"
+TEE = "| sh -c 'echo $$ > tee.pid; exec tee log'"
 
 # Each subgroup feeds all the later ones. That makes 2^40 paths, so the table of gains never ends.
 # The long names make the plan several times as much as a terminal holds.
@@ -21,14 +24,16 @@ PLAN += [" ".join(["route", *GROUPS[at:], "PA"]) for at in range(len(GROUPS))]
 
 
 class Session:
-    """The program on a terminal, with PLAN typed in."""
+    """The program on a terminal, with PLAN typed in. `pipe` is how a shell sends its output on."""
 
-    def __init__(self, term):
-        self.unread, self.has_prompt = b"", term != "dumb"
+    def __init__(self, term, pipe=""):
+        self.unread, self.is_piped = b"", pipe != ""
+        self.has_prompt = term != "dumb" and "2>&1" not in pipe
         self.pid, self.terminal = pty.fork()
         if self.pid == 0:
             signal.signal(signal.SIGINT, signal.SIG_DFL)  # A background job inherits it as ignored.
-            os.execve(os.environ["PROGRAM"], ["mixbus"], {**os.environ, "TERM": term})
+            line = f'trap : INT; "$PROGRAM" {pipe}; exit $PIPESTATUS' if pipe else 'exec "$PROGRAM"'
+            os.execvpe("bash", ["bash", "-c", line], {**os.environ, "TERM": term})
 
         self.wait_for_prompt()
         for line in PLAN:
@@ -43,7 +48,8 @@ class Session:
         self.type(f"\x1b[200~{lines}\x1b[201~\r" if self.has_prompt else f"{lines}\r")
 
     def wait_for_prompt(self):
-        if self.has_prompt:
+        # A reply that goes through a pipe can come before the next prompt, or after it.
+        if self.has_prompt and not self.is_piped:
             self.wait_for("mix>")
 
     def read_more(self, deadline):
@@ -65,14 +71,14 @@ class Session:
 
         self.unread = self.unread.partition(text.encode())[2]
 
-    def expect_plan_and_exit(self):
+    def expect_plan_and_exit(self, code=0):
         deadline = time.monotonic() + 60
         while self.read_more(deadline):
             pass
 
         last_words = self.unread.decode().rpartition(FAREWELL)[2]
         assert last_words.splitlines() == PLAN, f"the plan was lost: {self.unread[-300:]}"
-        assert os.waitpid(self.pid, 0)[1] == 0
+        assert os.waitstatus_to_exitcode(os.waitpid(self.pid, 0)[1]) == code
         os.close(self.terminal)
 
 
@@ -128,8 +134,41 @@ def ctrl_c_in_the_replies_to_a_paste(session):
     session.paste("quit")
 
 
+def ctrl_c_under_tee(term):
+    session = Session(term, TEE)
+    session.paste("gains")
+    session.wait_for("PA (main)")
+    session.type(CTRL_C)
+
+    # Ctrl-C may end tee, and the plan has to outlive it.
+    with suppress(ProcessLookupError):
+        while True:
+            os.kill(int(Path("tee.pid").read_text()), signal.SIGKILL)
+            time.sleep(0.01)
+
+    session.paste("unmute PA")
+    session.wait_for("mixbus: can't write to standard output: ")
+    session.expect_plan_and_exit(code=2)
+
+
 # Wherever Ctrl-C is pressed, and however the session is left, it ends with the whole plan.
+def leaves_with_the_plan(term, leave):
+    session = Session(term)
+    leave(session)
+    session.expect_plan_and_exit()
+
+
 failures = []
+
+
+def check(test, *arguments):
+    try:
+        test(*arguments)
+    except (AssertionError, OSError) as error:
+        names = [getattr(part, "__name__", str(part)) for part in [test, *arguments]]
+        failures.append(f"{', '.join(names)}: {error}")
+
+
 for term in ["xterm", "dumb"]:
     for leave in [
         ctrl_d,
@@ -139,11 +178,8 @@ for term in ["xterm", "dumb"]:
         ctrl_c_in_the_last_plan,
         ctrl_c_in_the_replies_to_a_paste,
     ]:
-        try:
-            session = Session(term)
-            leave(session)
-            session.expect_plan_and_exit()
-        except (AssertionError, OSError) as error:
-            failures.append(f"{term}, {leave.__name__}: {error}")
+        check(leaves_with_the_plan, term, leave)
+
+    check(ctrl_c_under_tee, term)
 
 assert not failures, "\n".join(failures)
