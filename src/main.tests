@@ -1416,3 +1416,67 @@ test "each copy prints and leaves what a plain model does" (steps: List<Step>) w
       == expected.refused_lines.map(number => "line {number}")
   })
 }
+
+const farewell = "# To carry on another time, paste these lines at the prompt.\n"
+const closed = "mixbus: can't write to standard output: it's closed\n"
+
+// Types lines, and waits long enough for them all to be carried out.
+fn enter(app: HostProcess, lines: Str) {
+  app.type_text(lines.replace("\n", "\r"))
+  scenarios.wait(10m)
+}
+
+type Term = xterm | dumb
+
+fn start_piped(term: Term, file: Str = "") -> HostProcess {
+  start_command("TERM={term} {file}", has_piped_output: true, has_terminal: true)
+}
+
+type FewSteps = List<Step> where it.size <= 5
+
+test "whenever a typed session's output is lost, it stops there, and the plan is kept" (
+  steps: FewSteps,
+  term: Term,
+  has_file: Bool,
+) with scenarios {
+  var expected = Model.new()
+  for step in steps { expected.apply(step) }
+  last_line = each("add track Last\n", "gains\n", "show\n", "help\n")
+  with_tool(() => {
+    // The command whose reply is lost has been carried out, and no later one is.
+    script = expected.script + last_line
+    plan = run_command("", input: script + "show").stdout
+      .trim_prefix(run_command("", input: script).stdout)
+
+    app = start_piped(term, if has_file { "gig.mix" } else { "" })
+    enter(app, expected.script)
+    app.close_output()
+    enter(app, "{last_line}add track Late\nquit\n")
+    expect app.wait_for_exit(1s) == 2
+    expect app.stderr().cut_text(closed).1 == if has_file { "" } else { farewell + plan }
+    expect read_file("gig.mix") == if has_file { plan } else { none }
+  })
+}
+
+test "if leaving can't print the plan on standard output, it's on standard error" with scenarios {
+  (term, keys): (Term, Str) = each((:xterm, "quit\n"), (:xterm, "\u{4}"), (:dumb, "quit\n"))
+  with_tool(() => {
+    app = start_piped(term)
+    enter(app, setup)
+    app.close_output()
+    enter(app, keys)
+    expect app.wait_for_exit(1s) == 2
+    expect app.stderr().cut_text(closed).1 == farewell + setup
+  })
+}
+
+test "a question that couldn't be printed isn't answered" with scenarios {
+  with_tool(() => {
+    app = start_piped(:dumb)
+    enter(app, setup + routed)
+    app.close_output()
+    enter(app, "delete Drums\nyes\n")
+    expect app.wait_for_exit(1s) == 2
+    expect app.stderr() == closed + farewell + setup + routed
+  })
+}

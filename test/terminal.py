@@ -12,6 +12,7 @@ from pathlib import Path
 CTRL_C, CTRL_D = "\x03", "\x04"
 FAREWELL = "# To carry on another time, paste these lines at the prompt.\n"
 STOPPED = "# stopped by Ctrl-C, so that's incomplete\n"
+LOST = "mixbus: can't write to standard output: "
 TEE = "| sh -c 'echo $$ > tee.pid; exec tee log'"
 
 # Each subgroup feeds all the later ones. That makes 2^40 paths, so the table of gains never ends.
@@ -24,19 +25,22 @@ PLAN += [" ".join(["route", *GROUPS[at:], "PA"]) for at in range(len(GROUPS))]
 
 
 class Session:
-    """The program on a terminal, with PLAN typed in. `pipe` is how a shell sends its output on."""
+    """The program on a terminal, with a plan typed in. `pipe` redirects it, in a shell's words."""
 
-    def __init__(self, term, pipe=""):
+    def __init__(self, term, pipe="", plan=PLAN):
         self.unread, self.is_piped = b"", pipe != ""
-        self.has_prompt = term != "dumb" and "2>&1" not in pipe
+        self.has_prompt = term != "dumb" and "2>" not in pipe
         self.pid, self.terminal = pty.fork()
         if self.pid == 0:
             signal.signal(signal.SIGINT, signal.SIG_DFL)  # A background job inherits it as ignored.
-            line = f'trap : INT; "$PROGRAM" {pipe}; exit $PIPESTATUS' if pipe else 'exec "$PROGRAM"'
+
+            # The session may end by itself, and the next line would then be echoed into its plan.
+            piped = f'stty -echo; trap : INT; "$PROGRAM" {pipe}; exit $PIPESTATUS'
+            line = piped if pipe else 'exec "$PROGRAM"'
             os.execvpe("bash", ["bash", "-c", line], {**os.environ, "TERM": term})
 
         self.wait_for_prompt()
-        for line in PLAN:
+        for line in plan:
             self.paste(line)
             self.wait_for("added" if line.startswith("add") else "-> PA\n")
             self.wait_for_prompt()
@@ -71,13 +75,13 @@ class Session:
 
         self.unread = self.unread.partition(text.encode())[2]
 
-    def expect_plan_and_exit(self, code=0):
+    def expect_plan_and_exit(self, code=0, plan=PLAN):
         deadline = time.monotonic() + 60
         while self.read_more(deadline):
             pass
 
         last_words = self.unread.decode().rpartition(FAREWELL)[2]
-        assert last_words.splitlines() == PLAN, f"the plan was lost: {self.unread[-300:]}"
+        assert last_words.splitlines() == plan, f"the plan was lost: {self.unread[-300:]}"
         assert os.waitstatus_to_exitcode(os.waitpid(self.pid, 0)[1]) == code
         os.close(self.terminal)
 
@@ -134,8 +138,8 @@ def ctrl_c_in_the_replies_to_a_paste(session):
     session.paste("quit")
 
 
-def ctrl_c_under_tee(term):
-    session = Session(term, TEE)
+def ctrl_c_under_tee(term, errors):
+    session = Session(term, f"{errors} {TEE}")
     session.paste("gains")
     session.wait_for("PA (main)")
     session.type(CTRL_C)
@@ -147,8 +151,24 @@ def ctrl_c_under_tee(term):
             time.sleep(0.01)
 
     session.paste("unmute PA")
-    session.wait_for("mixbus: can't write to standard output: ")
+    session.wait_for(LOST)
     session.expect_plan_and_exit(code=2)
+
+
+def an_endless_table_stops_when_its_reader_does(term):
+    session = Session(term, "| sed -u '/(main)/q'")
+    session.paste("gains")
+    session.wait_for(LOST)
+    session.expect_plan_and_exit(code=2)
+
+
+def a_full_disk_takes_no_commands(term):
+    session = Session(term, "> /dev/full", plan=[])
+    session.paste("add track A\radd track B")
+    session.wait_for(f"{LOST}the disk is full\n")
+
+    # A prompt can't print its greeting. With none, the first reply is what fails.
+    session.expect_plan_and_exit(code=2, plan=[] if session.has_prompt else ["add track A"])
 
 
 # Wherever Ctrl-C is pressed, and however the session is left, it ends with the whole plan.
@@ -180,6 +200,11 @@ for term in ["xterm", "dumb"]:
     ]:
         check(leaves_with_the_plan, term, leave)
 
-    check(ctrl_c_under_tee, term)
+    # The plan reaches the terminal wherever standard error goes.
+    for errors in ["", "2>&1", "2>/dev/null"]:
+        check(ctrl_c_under_tee, term, errors)
+
+    check(an_endless_table_stops_when_its_reader_does, term)
+    check(a_full_disk_takes_no_commands, term)
 
 assert not failures, "\n".join(failures)
