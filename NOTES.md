@@ -14,8 +14,8 @@ None.
    minus infinity.
 6. A bus that others depend on is never deleted until I say yes.
 7. Deleting something takes its own routes with it, and leaves every other route as it was.
-8. Ctrl-C never loses a plan that I typed, and leaving prints the whole of it, unless my file holds
-   it.
+8. Ctrl-C never loses a plan that I typed, wherever my output goes, and leaving prints the whole of
+   it, unless my file holds it.
 9. What I write in a comment never changes my desk, or what a command does.
 10. Whatever `show` prints rebuilds the same desk, whichever names were accepted.
 11. A script whose output Ctrl-C cut short never exits with 0.
@@ -58,8 +58,10 @@ None.
   opens to the same desk.
 - A note keeps its bytes, even if they aren't UTF-8 or it ends in CR LF. A byte-order mark at the
   top of the file is dropped.
-- With a FILE, a change is refused if the replies to earlier ones couldn't be printed, so that the
-  file never runs ahead of them (rule 12).
+- In a script with a FILE, a change is refused if the replies to earlier ones couldn't be printed,
+  so that the file never runs ahead of them (rule 12).
+- A typed session only learns that its output is lost when it next prints. The command whose reply
+  that was has been carried out, and is in the plan.
 - If the disk fails once the new file is in place, the change is refused and the old file is put
   back. If that fails too, the file has the refused change until the next save.
 - Undoing the change that created the file leaves an empty file.

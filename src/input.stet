@@ -7,6 +7,7 @@ import ./command { Refused }
 import ./comment
 import ./completion
 import ./desk { Desk }
+import ./output { Replies }
 
 // A dumb terminal has someone typing at it, but no prompt.
 // `unread` holds the later lines of a paste, or a line that was read as an answer but wasn't one.
@@ -36,6 +37,7 @@ fn can_prompt() -> Bool {
 
 // Returns none when the input has ended. The desk's names are offered as completions.
 pub fn Input.next_line(edit self, desk: Desk) -> List<u8>? {
+  output.send_replies()
   while @unread.is_empty() {
     if not @has_prompt {
       @unread.push_back(try @reader.read_line())
@@ -82,7 +84,8 @@ pub fn Input.confirm(edit self, question: Str) -> Bool {
 
 // A script that didn't expect the question is refused, and doesn't lose its next line.
 fn Input.confirm_by_next_line(edit self, question: Str) -> Bool {
-  Console.print("{question} [yes/no]")
+  Replies.print("{question} [yes/no]")
+  output.send_replies()
   if @reader.read_line() is some(line) {
     if parse_answer(line) is some(answer) {
       @line_number += 1

@@ -1,10 +1,12 @@
 // mixbus: plans a mixing desk's routing and gains, from commands at a prompt or in a pipe.
 import cli
 import io
+import screen_io { ScreenIo }
 import sockets
+import terminal
 import ./command { Refused }
 import ./input { Input }
-import ./output
+import ./output { Direct, Lost, Queued, Replies, Stream }
 import ./plan { Plan }
 import ./plan_file { BadLine, PlanFile }
 import ./report
@@ -25,10 +27,10 @@ fn run_commands(edit plan: Plan, edit input: Input) -> u8 {
   var exit_code: u8 = 0
   if input.has_prompt {
     if plan.file is some(file) {
-      Console.print("{if file.is_new() { "new plan" } else { "opened" }} {file.name()}")
+      Replies.print("{if file.is_new() { "new plan" } else { "opened" }} {file.name()}")
     }
 
-    Console.print("Type help to list the commands. Tab completes names.")
+    Replies.print("Type help to list the commands. Tab completes names.")
   }
 
   while input.next_line(plan.desk) is some(line) {
@@ -52,27 +54,53 @@ fn run_commands(edit plan: Plan, edit input: Input) -> u8 {
 // If the plan isn't in a file, a stray Ctrl-C or Ctrl-D would otherwise lose an evening's work.
 fn run_typed_commands(edit plan: Plan, edit input: Input) -> u8 {
   sockets.ignore_signals([:int], () => {
-    exit_code = run_commands(edit plan, edit input) catch e {
-      print_last_plan(plan)
-      fail e
+    run_and_print_plan(edit plan, edit input) catch Lost(lost) {
+      rescue(plan, "mixbus: can't write to {lost.reason}\n")
+      2
     }
-
-    print_last_plan(plan)
-    exit_code
   })
 }
 
+fn run_and_print_plan(edit plan: Plan, edit input: Input) -> u8 {
+  exit_code = run_commands(edit plan, edit input) catch e {
+    if e is not Lost(_) { print_last_plan(plan, :output) }
+    fail e
+  }
+
+  print_last_plan(plan, :output)
+  exit_code
+}
+
+// Standard error may have gone the way of standard output, as in `mixbus 2>&1 | tee log`, so the
+// terminal gets the plan in any case.
+fn rescue(plan: Plan, message: Str) {
+  if not Terminal.is_terminal(:error) {
+    terminal.take_over_output(() => {
+      output.send(:output, message)
+      print_last_plan(plan, :output)
+    }) catch _ {}
+  }
+
+  {
+    output.send(:error, message)
+    print_last_plan(plan, :error)
+  } catch Lost(_) {}  // There's nowhere left to say so.
+}
+
 // Prints the plan if this is the only copy, and so starts again if Ctrl-C cuts it short.
-fn print_last_plan(plan: Plan) {
+fn print_last_plan(plan: Plan, stream: Stream) {
   desk = plan.desk
   if desk.ids().is_empty() or (plan.file is some(file) and file.holds(desk)) { return }
   loop {
-    Console.print("# To carry on another time, paste these lines at the prompt.")
-    if output.print_lines(is_typed: true, print => report.plan(desk, print)) { return }
+    output.send(stream, "# To carry on another time, paste these lines at the prompt.\n")
+    if output.print_lines(is_typed: true, stream, print => report.plan(desk, print)) { return }
   }
 }
 
 fn run(path: Path?) -> u8 {
+  // `Console` can't say that a line was lost, so only a script's replies go through it.
+  claim never uses Console except [Direct.print, output.send, terminal.prompt, ScreenIo]
+
   var plan = Plan.new()
   if path is some(named) {
     plan = Plan.open(named) catch BadLine(bad) {
@@ -83,9 +111,9 @@ fn run(path: Path?) -> u8 {
 
   var input = Input.new()
   if input.is_typed {
-    run_typed_commands(edit plan, edit input)
+    with Replies = Queued {} { run_typed_commands(edit plan, edit input) }
   } else {
-    run_commands(edit plan, edit input)
+    with Replies = Direct {} { run_commands(edit plan, edit input) }
   }
 }
 

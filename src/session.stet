@@ -5,7 +5,7 @@ import ./change { Change }
 import ./command { Command, Refused, Verb }
 import ./desk { Desk, StripId, has_removed }
 import ./input { Input }
-import ./output
+import ./output { Replies }
 import ./plan { Plan, is_recorded, is_unchanged, is_undone }
 import ./report
 import ./routing { Routes }
@@ -56,12 +56,12 @@ fn run(edit plan: Plan, edit input: Input, parsed: Command, line: [u8]) -> Next 
     :change(:delete(id)) => delete(edit plan, edit input, id, line)
     :change(change) => make_change(edit plan, change, line)
     :tick_buses(source) => tick_buses(edit plan, input, source, line)
-    :undo => Console.print("undid {command.words_of(plan.undo())}")
-    :gains([]) => Console.print("no outputs yet; add a main or an aux")
-    :gains(outputs) =>
-      _ = output.print_lines(input.is_typed, print => report.gains(plan.desk, outputs, print))
-    :show => _ = output.print_lines(input.is_typed, print => report.plan(plan.desk, print))
-    :help => Console.print(help())
+    :undo => Replies.print("undid {command.words_of(plan.undo())}")
+    :gains([]) => Replies.print("no outputs yet; add a main or an aux")
+    :gains(outputs) => _ =
+      output.print_lines(input.is_typed, :output, print => report.gains(plan.desk, outputs, print))
+    :show => _ = output.print_lines(input.is_typed, :output, print => report.plan(plan.desk, print))
+    :help => Replies.print(help())
     :quit => return :quit
   }
 
@@ -99,17 +99,17 @@ fn make_change(edit plan: Plan, change: Change, line: [u8]) {
   }
 
   // No reply is printed until the change has been made, and so saved.
-  claim before Console.print(_) { Plan.make returned _ }
+  claim before Replies.print(_) { Plan.make returned _ }
 
   removals = describe_removals(plan.desk, change)
   plan.make(change, line)
-  for removal in removals { Console.print(removal) }
+  for removal in removals { Replies.print(removal) }
   desk = plan.desk
   match change {
-    :add(kind, names) => Console.print("added {kind} {names.join(", ")}")
-    :set_fader(id, fader) => Console.print("{desk.name_of(id)} fader at {fader} dB")
+    :add(kind, names) => Replies.print("added {kind} {names.join(", ")}")
+    :set_fader(id, fader) => Replies.print("{desk.name_of(id)} fader at {fader} dB")
     :set_muted(id, is_muted) =>
-      Console.print("{desk.name_of(id)} {if is_muted { "muted" } else { "unmuted" }}")
+      Replies.print("{desk.name_of(id)} {if is_muted { "muted" } else { "unmuted" }}")
     :route(source, buses) | :route_only(source, buses) => print_routes(desk, source, buses)
     :send(source, bus, _, _) => print_routes(desk, source, [bus])
     :copy_mix(_, target) => for source in desk.feeders_of(target) {
@@ -156,7 +156,7 @@ fn tick_buses(edit plan: Plan, input: Input, source: StripId, line: [u8]) {
     labels,
     buses.map(bus => had.has(bus)),
   ) else {
-    Console.print("the routing is unchanged")
+    Replies.print("the routing is unchanged")
     return
   }
 
@@ -164,7 +164,7 @@ fn tick_buses(edit plan: Plan, input: Input, source: StripId, line: [u8]) {
 }
 
 fn print_routes(desk: Desk, source: StripId, buses: [StripId]) {
-  for bus in buses { Console.print(report.path_text(desk, [source, bus])) }
+  for bus in buses { Replies.print(report.path_text(desk, [source, bus])) }
 }
 
 fn delete(edit plan: Plan, edit input: Input, id: StripId, line: [u8]) {
@@ -178,7 +178,7 @@ fn delete(edit plan: Plan, edit input: Input, id: StripId, line: [u8]) {
 
   desk = plan.desk
   if desk.is_depended_on(id) and not input.confirm(delete_question(desk, id)) {
-    Console.print("kept {desk.name_of(id)}")
+    Replies.print("kept {desk.name_of(id)}")
     return
   }
 
