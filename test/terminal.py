@@ -51,6 +51,20 @@ class Session:
     def paste(self, lines):
         self.type(f"\x1b[200~{lines}\x1b[201~\r" if self.has_prompt else f"{lines}\r")
 
+    def hold_ctrl_c(self, presses, pause):
+        """Reads just once after each press, as a terminal that lags does."""
+        for _ in range(presses):
+            self.type(CTRL_C)
+            time.sleep(pause)
+            if select.select([self.terminal], [], [], 0)[0]:
+                assert self.read_more(time.monotonic() + 60), f"it ended: {self.unread[-300:]}"
+
+    def expect_to_go_on(self):
+        """Checks that the last change can still be undone, and that the desk is whole."""
+        self.type(f"undo\r{PLAN[-1]}\rquit\r")
+        self.wait_for(f"undid {PLAN[-1]}\n")
+        self.expect_plan_and_exit()
+
     def wait_for_prompt(self):
         # A reply that goes through a pipe can come before the next prompt, or after it.
         if self.has_prompt and not self.is_piped:
@@ -138,6 +152,12 @@ def ctrl_c_in_the_replies_to_a_paste(session):
     session.paste("quit")
 
 
+def ctrl_c_held_at_the_prompt(term):
+    session = Session(term)
+    session.hold_ctrl_c(presses=300, pause=0)
+    session.expect_to_go_on()
+
+
 def ctrl_c_under_tee(term, errors):
     session = Session(term, f"{errors} {TEE}")
     session.paste("gains")
@@ -199,6 +219,8 @@ for term in ["xterm", "dumb"]:
         ctrl_c_in_the_replies_to_a_paste,
     ]:
         check(leaves_with_the_plan, term, leave)
+
+    check(ctrl_c_held_at_the_prompt, term)
 
     # The plan reaches the terminal wherever standard error goes.
     for errors in ["", "2>&1", "2>/dev/null"]:
