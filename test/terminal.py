@@ -3,6 +3,7 @@
 # middle of its output, so Ctrl-C can be pressed there every time.
 import os
 import pty
+import random
 import select
 import signal
 import time
@@ -158,6 +159,32 @@ def ctrl_c_held_at_the_prompt(term):
     session.expect_to_go_on()
 
 
+# Keys that keep a session busy or leave it waiting, and what it shows by then.
+PLACES = [
+    ("\r", "mix>"),
+    ("z", "z"),
+    ("gains\r", "PA (main)"),
+    ("show\r", "add track"),
+    ("help\r" * 100, "list the commands"),
+    ("delete PA\r", "[y/N]"),
+    ("route T0\r", "Route T0 to"),
+]
+
+
+def ctrl_c_held_anywhere(seed):
+    draw, session = random.Random(seed), Session("xterm")
+    for turn, (keys, shown) in enumerate(draw.sample(PLACES, len(PLACES))):
+        session.type(keys)
+        session.wait_for(shown)
+        session.hold_ctrl_c(*draw.choice([(10, 0.033), (100, 0.0005), (300, 0), (1000, 0)]))
+        session.wait_for_prompt()
+        session.type(f"\rback{turn}\r")
+        session.wait_for(f'no command "back{turn}"')
+        session.wait_for_prompt()
+
+    session.expect_to_go_on()
+
+
 def ctrl_c_under_tee(term, errors):
     session = Session(term, f"{errors} {TEE}")
     session.paste("gains")
@@ -228,5 +255,8 @@ for term in ["xterm", "dumb"]:
 
     check(an_endless_table_stops_when_its_reader_does, term)
     check(a_full_disk_takes_no_commands, term)
+
+for seed in range(5):
+    check(ctrl_c_held_anywhere, seed)
 
 assert not failures, "\n".join(failures)
