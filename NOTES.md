@@ -14,8 +14,8 @@ None.
    minus infinity.
 6. A bus that others depend on is never deleted until I say yes.
 7. Deleting something takes its own routes with it, and leaves every other route as it was.
-8. Ctrl-C never loses a plan that I typed, wherever my output goes, and leaving prints the whole of
-   it, unless my file holds it.
+8. Ctrl-C never loses a plan that I typed, however often I press it and wherever my output goes.
+   Leaving prints the whole of it, unless my file holds it.
 9. What I write in a comment never changes my desk, or what a command does.
 10. Whatever `show` prints rebuilds the same desk, whichever names were accepted.
 11. A script whose output Ctrl-C cut short never exits with 0.
@@ -46,6 +46,8 @@ None.
 - The prompt's own question takes a bare `yes` or `no`, and goes on waiting if a comment follows it.
 - Output that Ctrl-C stopped ends with a line that says it's incomplete. The plan that's printed on
   leaving then starts again, and the rest of a paste still runs. Ctrl-C ends a script as usual.
+- A SIGINT that another program sends to the prompt or a question isn't Ctrl-C. It prints the plan
+  and ends the session, as SIGTERM does.
 - A dumb terminal has no prompt, and is read as a script is. But Ctrl-C doesn't end the program
   there, and leaving prints the plan as leaving the prompt does.
 - In a script, a question that isn't followed by `yes` or `no` (or `y` or `n`) refuses the deletion,

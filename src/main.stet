@@ -6,6 +6,7 @@ import sockets
 import terminal
 import ./command { Refused }
 import ./input { Input }
+import ./keyboard
 import ./output { Direct, Lost, Queued, Replies, Stream }
 import ./plan { Plan }
 import ./plan_file { BadLine, PlanFile }
@@ -62,11 +63,13 @@ fn run_typed_commands(edit plan: Plan, edit input: Input) -> u8 {
 }
 
 fn run_and_print_plan(edit plan: Plan, edit input: Input) -> u8 {
+  if input.has_prompt { keyboard.keep_keys() }
   exit_code = run_commands(edit plan, edit input) catch e {
     if e is not Lost(_) { print_last_plan(plan, :output) }
     fail e
   }
 
+  if input.has_prompt { keyboard.allow_signals() }
   print_last_plan(plan, :output)
   exit_code
 }
@@ -93,7 +96,14 @@ fn print_last_plan(plan: Plan, stream: Stream) {
   if desk.ids().is_empty() or (plan.file is some(file) and file.holds(desk)) { return }
   loop {
     output.send(stream, "# To carry on another time, paste these lines at the prompt.\n")
-    if output.print_lines(is_typed: true, stream, print => report.plan(desk, print)) { return }
+    if output.print_lines(
+      is_typed: true,
+      has_prompt: false,
+      stream,
+      print => report.plan(desk, print),
+    ) {
+      return
+    }
   }
 }
 

@@ -2,6 +2,7 @@
 // end the program at once, since it may have the only copy of the plan.
 import io
 import sockets
+import ./keyboard
 
 pub type Stopped {}
 
@@ -49,11 +50,16 @@ pub fn send(stream: Stream, text: Str) {
 // who's typing can do. A script is ended by Ctrl-C as usual.
 pub fn print_lines(
   is_typed: Bool,
+  has_prompt: Bool,
   stream: Stream,
   write: fn(fn(Str) fails Stopped | Lost) fails Stopped | Lost,
 ) -> Bool {
   {
-    if is_typed { print_until_ctrl_c(stream, write) } else { write(line => Replies.print(line)) }
+    if is_typed {
+      print_until_ctrl_c(has_prompt, stream, write)
+    } else {
+      write(line => Replies.print(line))
+    }
   } catch Stopped(_) {
     send(stream, "\n# stopped by Ctrl-C, so that's incomplete\n")
     return false
@@ -63,11 +69,20 @@ pub fn print_lines(
 }
 
 fn print_until_ctrl_c(
+  has_prompt: Bool,
   stream: Stream,
   write: fn(fn(Str) fails Stopped | Lost) fails Stopped | Lost,
 ) {
-  sockets.receive_signals([:int], signals => write(line => {
-    send(stream, "{line}\n")
-    if signals.next(wait: 0s) is not none { fail Stopped {} }
-  }))
+  sockets.receive_signals([:int], signals => {
+    if has_prompt { keyboard.allow_signals() }
+    write(line => {
+      send(stream, "{line}\n")
+      if signals.next(wait: 0s) is not none { fail Stopped {} }
+    }) catch e {
+      if has_prompt { keyboard.keep_keys() }
+      fail e
+    }
+
+    if has_prompt { keyboard.keep_keys() }
+  })
 }

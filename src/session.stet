@@ -5,7 +5,7 @@ import ./change { Change }
 import ./command { Command, Refused, Verb }
 import ./desk { Desk, StripId, has_removed }
 import ./input { Input }
-import ./output { Replies }
+import ./output { Lost, Replies, Stopped }
 import ./plan { Plan, is_recorded, is_unchanged, is_undone }
 import ./report
 import ./routing { Routes }
@@ -58,14 +58,17 @@ fn run(edit plan: Plan, edit input: Input, parsed: Command, line: [u8]) -> Next 
     :tick_buses(source) => tick_buses(edit plan, input, source, line)
     :undo => Replies.print("undid {command.words_of(plan.undo())}")
     :gains([]) => Replies.print("no outputs yet; add a main or an aux")
-    :gains(outputs) => _ =
-      output.print_lines(input.is_typed, :output, print => report.gains(plan.desk, outputs, print))
-    :show => _ = output.print_lines(input.is_typed, :output, print => report.plan(plan.desk, print))
+    :gains(outputs) => print_lines(input, print => report.gains(plan.desk, outputs, print))
+    :show => print_lines(input, print => report.plan(plan.desk, print))
     :help => Replies.print(help())
     :quit => return :quit
   }
 
   :go_on
+}
+
+fn print_lines(input: Input, write: fn(fn(Str) fails Stopped | Lost) fails Stopped | Lost) {
+  _ = output.print_lines(input.is_typed, input.has_prompt, :output, write)
 }
 
 // True if the command has made its own change to the desk and no other, and `undo` knows of it.
