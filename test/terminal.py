@@ -40,6 +40,7 @@ class Session:
             line = piped if pipe else 'exec "$PROGRAM"'
             os.execvpe("bash", ["bash", "-c", line], {**os.environ, "TERM": term})
 
+        os.set_blocking(self.terminal, False)
         self.wait_for_prompt()
         for line in plan:
             self.paste(line)
@@ -47,7 +48,15 @@ class Session:
             self.wait_for_prompt()
 
     def type(self, keys):
-        os.write(self.terminal, keys.encode())
+        """Reads only if it has to, for the terminal to take more."""
+        left, deadline = keys.encode(), time.monotonic() + 60
+        while left:
+            try:
+                left = left[os.write(self.terminal, left) :]
+            except BlockingIOError:
+                assert time.monotonic() < deadline, "the keys weren't read"
+                if select.select([self.terminal], [self.terminal], [], 1)[0]:
+                    assert self.read_more(deadline), f"it ended: {self.unread[-300:]}"
 
     def paste(self, lines):
         self.type(f"\x1b[200~{lines}\x1b[201~\r" if self.has_prompt else f"{lines}\r")
@@ -86,6 +95,7 @@ class Session:
     def wait_for(self, text):
         deadline = time.monotonic() + 60
         while text.encode() not in self.unread:
+            self.unread = self.unread[-len(text.encode()) - 300 :]
             assert self.read_more(deadline), f"it ended before {text!r}: {self.unread[-300:]}"
 
         self.unread = self.unread.partition(text.encode())[2]
@@ -185,6 +195,21 @@ def ctrl_c_held_anywhere(seed):
     session.expect_to_go_on()
 
 
+def the_rest_of_a_paste_runs(more_lines):
+    session = Session("xterm")
+    session.type("gains\radd aux Wedge\rsend T0 Wedge -3 pre\r")
+    session.type("".join(f"add aux More{n}\r" for n in range(more_lines)))
+    session.wait_for("PA (main)")
+    session.type(CTRL_C)
+    session.wait_for(STOPPED)
+    session.wait_for("T0 -[-3 pre]-> Wedge\n")
+    for n in range(more_lines):
+        session.wait_for(f"added aux More{n}\n")
+
+    session.type("undo\r" * (more_lines + 2))
+    session.expect_to_go_on()
+
+
 def ctrl_c_under_tee(term, errors):
     session = Session(term, f"{errors} {TEE}")
     session.paste("gains")
@@ -255,6 +280,9 @@ for term in ["xterm", "dumb"]:
 
     check(an_endless_table_stops_when_its_reader_does, term)
     check(a_full_disk_takes_no_commands, term)
+
+for more_lines in [0, 600]:
+    check(the_rest_of_a_paste_runs, more_lines)
 
 for seed in range(5):
     check(ctrl_c_held_anywhere, seed)
