@@ -210,6 +210,29 @@ def the_rest_of_a_paste_runs(more_lines):
     session.expect_to_go_on()
 
 
+def no_line_is_lost_to_ctrl_c(seed, pipe):
+    """Lines come with a command, during its output, and right before and after the Ctrl-C."""
+    draw, session, names = random.Random(seed), Session("xterm", pipe), []
+
+    def some_lines():
+        first = len(names)
+        names.extend(f"X{first + n}" for n in range(draw.choice([0, 1, 3, 400])))
+        return "".join(f"add aux {name}" + draw.choice(["\r", "\n"]) for name in names[first:])
+
+    for turn in range(3):
+        keys, shown = draw.choice([("gains PA\r", "PA (main)"), ("help\r" * 50, "list the")])
+        session.type(keys + some_lines())
+        session.wait_for(shown)
+        session.type(some_lines())
+        time.sleep(draw.choice([0, 0.05]))
+        session.type(some_lines() + CTRL_C + some_lines() + f"add aux End{turn}\r")
+        names.append(f"End{turn}")
+        session.wait_for(f"added aux End{turn}\n")
+
+    session.type("quit\r")
+    session.expect_plan_and_exit(plan=[*PLAN[:3], f"add aux {' '.join(names)}", *PLAN[3:]])
+
+
 def ctrl_c_under_tee(term, errors):
     session = Session(term, f"{errors} {TEE}")
     session.paste("gains")
@@ -219,7 +242,7 @@ def ctrl_c_under_tee(term, errors):
     # Ctrl-C may end tee, and the plan has to outlive it.
     with suppress(ProcessLookupError):
         while True:
-            os.kill(int(Path("tee.pid").read_text()), signal.SIGKILL)
+            os.kill(int(Path("tee.pid").read_text()), signal.SIGINT)
             time.sleep(0.01)
 
     session.paste("unmute PA")
@@ -286,5 +309,7 @@ for more_lines in [0, 600]:
 
 for seed in range(5):
     check(ctrl_c_held_anywhere, seed)
+    for pipe in ["", "| cat"]:
+        check(no_line_is_lost_to_ctrl_c, seed, pipe)
 
 assert not failures, "\n".join(failures)
