@@ -45,7 +45,14 @@ None.
   list of buses with nothing changed. Refusals there don't affect the exit code.
 - The prompt's own question takes a bare `yes` or `no`, and goes on waiting if a comment follows it.
 - Output that Ctrl-C stopped ends with a line that says it's incomplete. The plan that's printed on
-  leaving then starts again, and the rest of a paste still runs. Ctrl-C ends a script as usual.
+  leaving then starts again. Ctrl-C ends a script as usual.
+- A Ctrl-C that stops output discards a line that was half typed, but leaves the unfinished last line
+  of a paste at the prompt.
+- A Ctrl-C that's pressed during the replies to a bracketed paste stops nothing in that paste. Behind
+  any other paste it waits, and stops the first long output.
+- Ctrl-Z and Ctrl-\ work during long output. During any other command they wait for the prompt.
+- Keys that follow `quit` are left for the shell, unless long output came first and they were read
+  in the search for Ctrl-C.
 - A SIGINT that another program sends to the prompt or a question isn't Ctrl-C. It prints the plan
   and ends the session, as SIGTERM does.
 - A dumb terminal has no prompt, and is read as a script is. But Ctrl-C doesn't end the program

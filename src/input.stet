@@ -7,16 +7,19 @@ import ./command { Refused }
 import ./comment
 import ./completion
 import ./desk { Desk }
+import ./keyboard { Keyboard }
 import ./output { Replies }
 
 // A dumb terminal has someone typing at it, but no prompt.
 // `unread` holds the later lines of a paste, or a line that was read as an answer but wasn't one.
+// `is_mid_paste` says that the last line to be returned was such a line of a paste.
 pub unique type Input {
   pub readonly is_typed: Bool,
   pub readonly has_prompt: Bool,
   editor: prompt.Input,
   reader: io.Reader,
   unread: Deque<List<u8>> = Deque(),
+  pub readonly is_mid_paste: Bool = false,
   pub readonly line_number: Int = 0,
 }
   claim if @has_prompt { @is_typed }
@@ -38,13 +41,14 @@ fn can_prompt() -> Bool {
 // Returns none when the input has ended. The desk's names are offered as completions.
 pub fn Input.next_line(edit self, desk: Desk) -> List<u8>? {
   output.send_replies()
+  @is_mid_paste = @has_prompt and not @unread.is_empty()
   while @unread.is_empty() {
     if not @has_prompt {
       @unread.push_back(try @reader.read_line())
       continue
     }
 
-    typed = terminal.prompt(screen => with ScreenIo = screen {
+    typed = terminal.prompt(screen => with ScreenIo = screen, ScreenIo = Keyboard {} {
       @editor.read(complete: text => completion.complete(desk, text))
     })
 
@@ -69,7 +73,7 @@ pub fn Input.tick(self, question: Str, choices: [Text], ticked: [Bool]) -> List<
     if is_ticked { menu.mark(at) }
   }
 
-  terminal.prompt(screen => with ScreenIo = screen {
+  terminal.prompt(screen => with ScreenIo = screen, ScreenIo = Keyboard {} {
     menu.multi_select() catch Interrupted(_) { none }
   })
 }
@@ -77,7 +81,7 @@ pub fn Input.tick(self, question: Str, choices: [Text], ticked: [Bool]) -> List<
 // At the prompt, Enter by itself and Ctrl-C both mean no.
 pub fn Input.confirm(edit self, question: Str) -> Bool {
   if not @has_prompt { return @confirm_by_next_line(question) }
-  terminal.prompt(screen => with ScreenIo = screen {
+  terminal.prompt(screen => with ScreenIo = screen, ScreenIo = Keyboard {} {
     prompt.confirm(question, false) catch Interrupted(_) { false }
   })
 }

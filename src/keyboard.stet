@@ -1,6 +1,20 @@
-// The keyboard of a session that has a prompt. Ctrl-C is kept a key between one prompt and the
-// next, since a SIGINT that comes as a prompt opens would end the program.
+// The keyboard of a session that has a prompt. Ctrl-C stays a key from one prompt to the next. As a
+// signal, it would end the program if it came as a prompt opened, and the terminal would throw away
+// the lines that were waiting.
+import screen_io { ScreenIo }
+import sockets
+import tasks
 import unix { InputMode }
+
+const ctrl_c: u8 = 0x03
+const ctrl_q: u8 = 0x11
+const ctrl_s: u8 = 0x13
+const ctrl_z: u8 = 0x1a
+const ctrl_backslash: u8 = 0x1c
+const line_ends = ascii_set("\r\n")
+
+// A long paste comes in pieces, with about this long between them at most.
+const paste_gap = 5ms
 
 // This is the terminal's usual mode, but with no echo and no signals.
 pub fn keep_keys() { set_mode(:no_echo) }
@@ -9,3 +23,125 @@ pub fn allow_signals() { set_mode(:normal) }
 
 // This only fails if the terminal has gone, which the next read reports.
 fn set_mode(mode: InputMode) { _ = Terminal.set_input_mode(mode) }
+
+// Keys that have been read from the terminal, and that the prompt hasn't had yet.
+shared port Unread = Keys { add, next }
+
+default Unread = Keys {}
+
+type Keys { bytes: Deque<u8> = Deque() }
+
+fn Keys.add(edit self, bytes: [u8]) {
+  for byte in bytes { @bytes.push_back(byte) }
+}
+
+fn Keys.next(edit self, max_bytes: Size) -> List<u8> {
+  var bytes = List<u8>()
+  while bytes.size < max_bytes and @bytes.pop_front() is some(byte) { bytes.push(byte) }
+  bytes
+}
+
+// Goes between the terminal and a prompt, to give it those keys first.
+pub data Keyboard {}
+
+pub Keyboard is ScreenIo {
+  forward size, palette, is_full_screen, hold, release, draw, write, wait_for_resize
+
+  fn read(self, max_bytes: Size) -> ScreenIo.read {
+    bytes = Unread.next(max_bytes)
+    if bytes.is_empty() { ScreenIo.read(max_bytes) } else { :bytes(bytes) }
+  }
+
+  // After `fg`, the terminal has its usual mode for a moment.
+  fn suspend(self) -> ScreenIo.suspend { sockets.ignore_signals([:int], () => ScreenIo.suspend()) }
+}
+
+// Looks for Ctrl-C during long output, and keeps the other keys for the prompt.
+pub unique type Watch {
+  has_prompt: Bool,
+  has_looked: Bool = false,
+  is_half_typed: Bool = false,
+  is_raw: Bool = false,
+} cleanup stop_watching(has_prompt)
+
+// With no prompt, Ctrl-C is a signal, and this sees nothing.
+pub fn Watch.new(has_prompt: Bool) -> Watch { Watch { has_prompt } }
+
+fn stop_watching(has_prompt: Bool) {
+  if has_prompt { keep_keys() }
+}
+
+pub fn Watch.sees_ctrl_c(edit self) -> Bool {
+  if not @has_prompt { return false }
+
+  // In any other mode, the terminal holds keys back until their line has ended.
+  if not @is_raw { set_mode(:raw) }
+  keys = read_keys()
+  (before, after) = keys.cut(ctrl_c)
+  if not before.is_empty() {
+    @is_half_typed = @has_looked and before.find_in(line_ends) is none
+  }
+
+  @has_looked = true
+
+  // In raw mode, the lines of a reader such as `tee` don't start at the left. So a pipe only gets
+  // it once there are keys, which a later Backspace has to be able to reach.
+  @is_raw = @is_raw or not keys.is_empty() or Terminal.is_terminal(:output)
+  if not @is_raw { keep_keys() }
+
+  // Ctrl-C also discards a line that was being typed, but not the last line of a paste.
+  if after is some(rest) and not @is_half_typed {
+    Unread.add(before + rest)
+  } else {
+    Unread.add(keys)
+  }
+
+  after is not none
+}
+
+// Returns the lines as they have to be written to standard output.
+pub fn Watch.with_line_ends(self, lines: Str) -> Text {
+  if @is_raw and Terminal.is_terminal(:output) { lines.replace("\n", "\r\n") } else { lines }
+}
+
+// Keeps what has been typed so far for the prompt, so that no Watch sees it.
+pub fn set_aside_keys() {
+  set_mode(:raw)
+  Unread.add(read_keys())
+  keep_keys()
+}
+
+// Returns the keys that are waiting, except for those that the terminal would have acted on in its
+// usual mode.
+fn read_keys() -> List<u8> {
+  var keys = List<u8>(), is_paused = false, wait = 0s
+  while read_within(wait) is some(piece) {
+    for key in piece {
+      match key {
+        keyboard.ctrl_s => is_paused = true
+        keyboard.ctrl_q => is_paused = false
+        keyboard.ctrl_z => {
+          set_mode(:stopped)
+          set_mode(:raw)
+        }
+        keyboard.ctrl_backslash => {
+          Signals.exit_with_signal(:quit)
+          tasks.quit(unix.SignalKind.quit.exit_code())
+        }
+        else => {
+          keys.push(key)
+          if key == ctrl_c { is_paused = false }
+        }
+      }
+    }
+
+    wait = if is_paused { forever } else { paste_gap }
+  }
+
+  keys
+}
+
+fn read_within(wait: Duration) -> List<u8>? {
+  read = tasks.cancel_when(() => Stdin.read(4096), () => { _ = tasks.sleep(wait) })
+  if read is :ok(bytes) { bytes } else { none }
+}

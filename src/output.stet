@@ -2,7 +2,12 @@
 // end the program at once, since it may have the only copy of the plan.
 import io
 import sockets
-import ./keyboard
+import ./keyboard { Watch }
+
+// Long output is written in batches, with a look at the keys before each. Less than a batch is over
+// too soon to stop, so what was typed after its command is left alone.
+const batch_bytes = 4096
+const batch_time = 20ms
 
 pub type Stopped {}
 
@@ -74,15 +79,17 @@ fn print_until_ctrl_c(
   write: fn(fn(Str) fails Stopped | Lost) fails Stopped | Lost,
 ) {
   sockets.receive_signals([:int], signals => {
-    if has_prompt { keyboard.allow_signals() }
+    var watch = Watch.new(has_prompt), batch = "", started = Clock.monotonic()
     write(line => {
-      send(stream, "{line}\n")
+      batch += "{line}\n"
+      if batch.size < batch_bytes and Clock.monotonic() - started < batch_time { return }
+      if watch.sees_ctrl_c() { fail Stopped {} }
+      started = Clock.monotonic()
+      send(stream, watch.with_line_ends(replace(edit batch, "")))
       if signals.next(wait: 0s) is not none { fail Stopped {} }
-    }) catch e {
-      if has_prompt { keyboard.keep_keys() }
-      fail e
-    }
+    })
 
-    if has_prompt { keyboard.keep_keys() }
+    send(stream, watch.with_line_ends(batch))
+    if signals.next(wait: 0s) is not none { fail Stopped {} }
   })
 }

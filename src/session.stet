@@ -5,6 +5,7 @@ import ./change { Change }
 import ./command { Command, Refused, Verb }
 import ./desk { Desk, StripId, has_removed }
 import ./input { Input }
+import ./keyboard
 import ./output { Lost, Replies, Stopped }
 import ./plan { Plan, is_recorded, is_unchanged, is_undone }
 import ./report
@@ -68,6 +69,8 @@ fn run(edit plan: Plan, edit input: Input, parsed: Command, line: [u8]) -> Next 
 }
 
 fn print_lines(input: Input, write: fn(fn(Str) fails Stopped | Lost) fails Stopped | Lost) {
+  // A Ctrl-C that was pressed during the replies to earlier lines doesn't stop this one.
+  if input.is_mid_paste { keyboard.set_aside_keys() }
   _ = output.print_lines(input.is_typed, input.has_prompt, :output, write)
 }
 

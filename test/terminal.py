@@ -10,7 +10,7 @@ import time
 from contextlib import suppress
 from pathlib import Path
 
-CTRL_C, CTRL_D = "\x03", "\x04"
+CTRL_C, CTRL_D, CTRL_Q, CTRL_S = "\x03", "\x04", "\x11", "\x13"
 FAREWELL = "# To carry on another time, paste these lines at the prompt.\n"
 STOPPED = "# stopped by Ctrl-C, so that's incomplete\n"
 LOST = "mixbus: can't write to standard output: "
@@ -233,6 +233,53 @@ def no_line_is_lost_to_ctrl_c(seed, pipe):
     session.expect_plan_and_exit(plan=[*PLAN[:3], f"add aux {' '.join(names)}", *PLAN[3:]])
 
 
+def ctrl_c_keeps_the_unfinished_line_of_a_paste(session):
+    session.type("gains\runmute P")
+    session.wait_for("PA (main)")
+    session.type(CTRL_C)
+    session.wait_for(STOPPED)
+    session.type("A\rquit\r")
+    session.wait_for("PA unmuted")
+
+
+def ctrl_c_discards_a_line_that_was_being_typed(session):
+    session.type("gains\r")
+    session.wait_for("PA (main)")
+    session.type(f"delete T0{CTRL_C}")
+    session.wait_for(STOPPED)
+    session.type("\rquit\r")
+
+
+def ctrl_c_in_replies_leaves_the_pastes_show_whole(session):
+    session.paste("\r".join(["help"] * 400 + ["show", "unmute PA"]))
+    session.wait_for("list the commands")
+    session.type(f"{CTRL_C}quit\r")
+    session.wait_for("\n".join([*PLAN, "PA unmuted"]))
+
+
+def ctrl_s_and_ctrl_q_pause_a_table(session):
+    session.type("gains\r")
+    session.wait_for("PA (main)")
+    session.type(CTRL_S)
+    deadline = time.monotonic() + 60
+    while select.select([session.terminal], [], [], 0.5)[0]:
+        assert session.read_more(deadline)
+
+    session.unread = b""
+    session.type(CTRL_Q)
+    session.wait_for(" dB)\n")
+
+    # Its lines start at the left, though the terminal is raw.
+    piece = b""
+    while piece.count(b"\n") < 3:
+        assert select.select([session.terminal], [], [], 60)[0]
+        piece += os.read(session.terminal, 65536)
+    assert b"\n" not in piece[1:].lstrip(b"\n").replace(b"\r\n", b""), piece[:300]
+
+    session.type(f"{CTRL_S}{CTRL_C}quit\r")
+    session.wait_for(STOPPED)
+
+
 def ctrl_c_under_tee(term, errors):
     session = Session(term, f"{errors} {TEE}")
     session.paste("gains")
@@ -303,6 +350,14 @@ for term in ["xterm", "dumb"]:
 
     check(an_endless_table_stops_when_its_reader_does, term)
     check(a_full_disk_takes_no_commands, term)
+
+for leave in [
+    ctrl_c_keeps_the_unfinished_line_of_a_paste,
+    ctrl_c_discards_a_line_that_was_being_typed,
+    ctrl_c_in_replies_leaves_the_pastes_show_whole,
+    ctrl_s_and_ctrl_q_pause_a_table,
+]:
+    check(leaves_with_the_plan, "xterm", leave)
 
 for more_lines in [0, 600]:
     check(the_rest_of_a_paste_runs, more_lines)
