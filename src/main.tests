@@ -1480,3 +1480,20 @@ test "a question that couldn't be printed isn't answered" with scenarios {
     expect app.stderr() == closed + farewell + setup + routed
   })
 }
+
+const not_utf8 = "refused: the line isn't UTF-8\nmix>"
+
+test "the prompt refuses a name that isn't UTF-8, and doesn't alter it" with scenarios {
+  (o_umlaut, u_umlaut, e_acute): (List<u8>, List<u8>, List<u8>) = ([0xf6], [0xfc], [0xe9])
+  keys = each(
+    concat(["add track Fl", o_umlaut, "te\r"]),
+    concat(["mute Ki", u_umlaut, "ck\r"]),
+    concat(["\u{1b}[200~add track Caf", e_acute, "\u{1b}[201~\r"]),
+  )
+  with_tool(() => {
+    app = start_at_prompt()
+    app.type_bytes(keys)
+    press(app, "", not_utf8)
+    press(app, "show\r", "show\n{setup}mix>")
+  })
+}
