@@ -1497,3 +1497,48 @@ test "the prompt refuses a name that isn't UTF-8, and doesn't alter it" with sce
     press(app, "show\r", "show\n{setup}mix>")
   })
 }
+
+// Pieces of a line that are no editing keys. Bytes are seldom whole characters, and often parts.
+type HighByte = u8 where it >= 0x80
+type Piece = byte(HighByte) | letter | accented | wide | replacement | space | mark
+type Pieces = List<Piece> where it.size <= 8
+
+fn bytes_of(pieces: Pieces) -> List<u8> {
+  pieces.flat_map(piece => match piece {
+    :byte(byte) => List.filled(1, u8(byte))
+    :letter => concat(["x"])
+    :accented => concat(["é"])
+    :wide => concat(["🎸"])
+    :replacement => concat(["\u{fffd}"])
+    :space => concat([" "])
+    :mark => concat([" # "])
+  })
+}
+
+type Entry = typed | typed_slowly | pasted
+
+// Returns a script's refusals, or the prompt's, without what comes before each.
+fn reasons(stderr: Str, label: Str) -> List<Text> {
+  stderr.lines().filter_map(line => line.cut_text(label).1).map(reason => reason)
+}
+
+test "a line's bytes mean at the prompt what they do in a script" (pieces: Pieces, entry: Entry)
+    with scenarios {
+  line = concat(["add track A", bytes_of(pieces)])
+  with_tool(() => {
+    script = run_command("script.mix", input: line)
+    app = start_piped(:xterm, "typed.mix")
+    match entry {
+      :typed => app.type_bytes(line)
+      :typed_slowly => for byte in line {
+        app.type_bytes([byte])
+        scenarios.wait(2s)
+      }
+      :pasted => app.type_bytes(concat(["\u{1b}[200~", line, "\u{1b}[201~"]))
+    }
+
+    enter(app, "\n")
+    expect read_file_bytes("typed.mix") == read_file_bytes("script.mix")
+    expect reasons(app.stderr(), "refused: ") == reasons(script.stderr, "line 1: ")
+  })
+}
