@@ -28,7 +28,8 @@ None.
 
 ## Other rules
 - Part of a name is completed or suggested, but never acted on.
-- A line that isn't UTF-8 is refused, unless the bad bytes are all in its comment.
+- A line that isn't UTF-8 is refused, unless the bad bytes are all in its comment. The prompt shows
+  each as `?`, and one that could begin a character only once the next key has come.
 - A level is `-inf` (or `off`), or from -1000 to +1000 dB in steps of 0.01, with or without `dB`
   joined on. A finer one is refused and not rounded. Summed gains are rounded to 0.01 dB.
 - An output's gain includes its own fader and mute.

@@ -8,6 +8,7 @@ import ./comment
 import ./completion
 import ./desk { Desk }
 import ./keyboard { Keyboard }
+import ./keys
 import ./output { Replies }
 
 // A dumb terminal has someone typing at it, but no prompt.
@@ -53,7 +54,7 @@ pub fn Input.next_line(edit self, desk: Desk) -> List<u8>? {
     })
 
     match typed {
-      :text(text) => for line in text.lines() { @unread.push_back(copy line.bytes) }
+      :text(text) => for line in text.lines() { @unread.push_back(keys.as_typed(line)) }
       :interrupted => {}
       :eof => return none
     }

@@ -5,6 +5,7 @@ import screen_io { ScreenIo }
 import sockets
 import tasks
 import unix { InputMode }
+import ./keys { Keys }
 
 const ctrl_c: u8 = 0x03
 const ctrl_q: u8 = 0x11
@@ -24,32 +25,24 @@ pub fn allow_signals() { set_mode(:normal) }
 // This only fails if the terminal has gone, which the next read reports.
 fn set_mode(mode: InputMode) { _ = Terminal.set_input_mode(mode) }
 
-// Keys that have been read from the terminal, and that the prompt hasn't had yet.
-shared port Unread = Keys { add, next }
+shared port Unread = Keys { add, is_empty, next }
 
-default Unread = Keys {}
+default Unread = Keys.new()
 
-type Keys { bytes: Deque<u8> = Deque() }
-
-fn Keys.add(edit self, bytes: [u8]) {
-  for byte in bytes { @bytes.push_back(byte) }
-}
-
-fn Keys.next(edit self, max_bytes: Size) -> List<u8> {
-  var bytes = List<u8>()
-  while bytes.size < max_bytes and @bytes.pop_front() is some(byte) { bytes.push(byte) }
-  bytes
-}
-
-// Goes between the terminal and a prompt, to give it those keys first.
+// Goes between the terminal and a prompt, so that every key reaches it through `Unread`.
 pub data Keyboard {}
 
 pub Keyboard is ScreenIo {
   forward size, palette, is_full_screen, hold, release, draw, write, wait_for_resize
 
   fn read(self, max_bytes: Size) -> ScreenIo.read {
-    bytes = Unread.next(max_bytes)
-    if bytes.is_empty() { ScreenIo.read(max_bytes) } else { :bytes(bytes) }
+    while Unread.is_empty() {
+      read = ScreenIo.read(max_bytes)
+      :bytes(bytes) = read else return read
+      Unread.add(bytes)
+    }
+
+    :bytes(Unread.next(max_bytes))
   }
 
   // After `fg`, the terminal has its usual mode for a moment.
@@ -76,8 +69,8 @@ pub fn Watch.sees_ctrl_c(edit self) -> Bool {
 
   // In any other mode, the terminal holds keys back until their line has ended.
   if not @is_raw { set_mode(:raw) }
-  keys = read_keys()
-  (before, after) = keys.cut(ctrl_c)
+  typed = read_keys()
+  (before, after) = typed.cut(ctrl_c)
   if not before.is_empty() {
     @is_half_typed = @has_looked and before.find_in(line_ends) is none
   }
@@ -86,14 +79,14 @@ pub fn Watch.sees_ctrl_c(edit self) -> Bool {
 
   // In raw mode, the lines of a reader such as `tee` don't start at the left. So a pipe only gets
   // it once there are keys, which a later Backspace has to be able to reach.
-  @is_raw = @is_raw or not keys.is_empty() or Terminal.is_terminal(:output)
+  @is_raw = @is_raw or not typed.is_empty() or Terminal.is_terminal(:output)
   if not @is_raw { keep_keys() }
 
   // Ctrl-C also discards a line that was being typed, but not the last line of a paste.
   if after is some(rest) and not @is_half_typed {
     Unread.add(before + rest)
   } else {
-    Unread.add(keys)
+    Unread.add(typed)
   }
 
   after is not none
@@ -114,7 +107,7 @@ pub fn set_aside_keys() {
 // Returns the keys that are waiting, except for those that the terminal would have acted on in its
 // usual mode.
 fn read_keys() -> List<u8> {
-  var keys = List<u8>(), is_paused = false, wait = 0s
+  var typed = List<u8>(), is_paused = false, wait = 0s
   while read_within(wait) is some(piece) {
     for key in piece {
       match key {
@@ -129,7 +122,7 @@ fn read_keys() -> List<u8> {
           tasks.quit(unix.SignalKind.quit.exit_code())
         }
         else => {
-          keys.push(key)
+          typed.push(key)
           if key == ctrl_c { is_paused = false }
         }
       }
@@ -138,7 +131,7 @@ fn read_keys() -> List<u8> {
     wait = if is_paused { forever } else { paste_gap }
   }
 
-  keys
+  typed
 }
 
 fn read_within(wait: Duration) -> List<u8>? {

@@ -1542,3 +1542,18 @@ test "a line's bytes mean at the prompt what they do in a script" (pieces: Piece
     expect reasons(app.stderr(), "refused: ") == reasons(script.stderr, "line 1: ")
   })
 }
+
+test "at the prompt, a bad byte can be in a comment or be erased, but spoils an answer"
+    with scenarios {
+  e_acute: List<u8> = [0xe9]
+  with_tool(() => {
+    app = start_at_prompt()
+    app.type_bytes(concat(["route Kick Drums # caf", e_acute, "\r"]))
+    press(app, "", "Kick -> Drums\nmix>")
+    app.type_bytes(concat(["add track Caf", e_acute, "\u{7f}e\r"]))
+    press(app, "", "added track Cafe\nmix>")
+    press(app, "delete Drums\r", "[y/N]")
+    app.type_bytes(concat(["y", e_acute, "\r"]))
+    press(app, "\u{3}", "kept Drums\nmix>")
+  })
+}
