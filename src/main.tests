@@ -1557,3 +1557,89 @@ test "at the prompt, a bad byte can be in a comment or be erased, but spoils an 
     press(app, "\u{3}", "kept Drums\nmix>")
   })
 }
+
+test "CR alone ends a line of a script, and its comment" with scenarios {
+  input = "# Town Hall\radd track Kick Vox\radd main PA # front of house\rroute Vox PA\r"
+    + "fader Vox -6\rgains\r"
+  stdout = """
+    added track Kick, Vox
+    added main PA
+    Vox -> PA
+    Vox fader at -6 dB
+    PA (main)
+      Kick     -inf dB  not routed
+      Vox     -6.00 dB  Vox -> PA (-6.00 dB)
+
+    """
+  with_tool(() => {
+    expect run_command("", input: input) == CommandResult { stdout }
+  })
+}
+
+test "a script can mix its line endings, and CR LF counts as one" with scenarios {
+  input = "add track Vox\r\nadd aux Wedge Side\r\rroute Vox Wedge Side\ndelete Wedge\r"
+    + "yes # sure\r\ndelete Side\rno\rmute Sax\r\nundo\rshow"
+  stdout = """
+    added track Vox
+    added aux Wedge, Side
+    Vox -> Wedge
+    Vox -> Side
+    Wedge is fed by Vox. Delete it and its routes? [yes/no]
+    deleted Wedge
+    Side is fed by Vox. Delete it and its routes? [yes/no]
+    kept Side
+    undid delete Wedge
+    add track Vox
+    add aux Wedge Side
+    route Vox Wedge Side
+
+    """
+  stderr = "line 9: nothing is named \"Sax\"\n"
+  with_tool(() => {
+    expect run_command("", input: input) == CommandResult { exit_code: 1, stdout, stderr }
+  })
+}
+
+test "a plan whose lines end in CR opens, and its notes are saved ending in LF" with scenarios {
+  names = "add track Kick Vox\nadd aux Wedge\n"
+  (kick, vox) = ("send Kick Wedge -9 post\n", "send Vox Wedge -3 pre\n")
+  with_tool(() => {
+    write_file(
+      "gig.mix",
+      "# Town Hall\radd track Kick Vox\radd aux Wedge # stage left\rsend Vox Wedge -3 pre\r",
+    )
+    expect run_command("gig.mix", input: "show\nsend Kick Wedge -9\n")
+      == CommandResult { stdout: "{names}{vox}Kick -[-9 post]-> Wedge\n" }
+    expect read_file("gig.mix") == "# Town Hall\n# add aux Wedge # stage left\n{names}{kick}{vox}"
+    expect run_command("gig.mix", input: "show\n") == CommandResult { stdout: names + kick + vox }
+
+    write_file("bad.mix", "# Town Hall\radd track Vox\r\n\rroute Vox PA\radd main PA\r")
+    expect run_command("bad.mix", input: "show\n")
+      == CommandResult { exit_code: 2, stderr: "bad.mix line 4: nothing is named \"PA\"\n" }
+  })
+}
+
+const broken_line = "a command can't have a line break inside it"
+
+test "any other line break between a command's words is refused" with scenarios {
+  input = "add track Kick\u{b}add main PA\nadd track Bass\u{c}Keys\nadd track Sax \u{85} Horn\n"
+    + "add\u{2028}track Gtr\nadd track Tom\u{2029}Hat\nadd track Vox\nshow\n"
+  stderr = [1, 2, 3, 4, 5].map(number => "line {number}: {broken_line}\n").join("")
+  with_tool(() => {
+    expect run_command("", input: input)
+      == CommandResult { exit_code: 1, stdout: "added track Vox\nadd track Vox\n", stderr }
+
+    write_file("word.mix", "# from the rider\nadd track Kick Vox\u{2028}add main PA\n")
+    expect run_command("word.mix", input: "show\n")
+      == CommandResult { exit_code: 2, stderr: "word.mix line 2: {broken_line}\n" }
+  })
+}
+
+test "anywhere else it's a space, and doesn't end a comment" with scenarios {
+  input = "\u{c}\n\u{c}add track Kick Vox\u{b}\nmute Kick\u{2028}# old\u{b}mute Vox\n"
+    + "# note\u{2029}delete Vox\nshow\n"
+  stdout = "added track Kick, Vox\nKick muted\nadd track Kick Vox\nmute Kick\n"
+  with_tool(() => {
+    expect run_command("", input: input) == CommandResult { stdout }
+  })
+}
