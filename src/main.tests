@@ -1517,6 +1517,19 @@ fn bytes_of(pieces: Pieces) -> List<u8> {
 
 type Entry = typed | typed_slowly | pasted
 
+fn enter_as(app: HostProcess, entry: Entry, line: [u8]) {
+  match entry {
+    :typed => app.type_bytes(line)
+    :typed_slowly => for byte in line {
+      app.type_bytes([byte])
+      scenarios.wait(2s)
+    }
+    :pasted => app.type_bytes(concat(["\u{1b}[200~", line, "\u{1b}[201~"]))
+  }
+
+  enter(app, "\n")
+}
+
 // Returns a script's refusals, or the prompt's, without what comes before each.
 fn reasons(stderr: Str, label: Str) -> List<Text> {
   stderr.lines().filter_map(line => line.cut_text(label).1).map(reason => reason)
@@ -1528,16 +1541,7 @@ test "a line's bytes mean at the prompt what they do in a script" (pieces: Piece
   with_tool(() => {
     script = run_command("script.mix", input: line)
     app = start_piped(:xterm, "typed.mix")
-    match entry {
-      :typed => app.type_bytes(line)
-      :typed_slowly => for byte in line {
-        app.type_bytes([byte])
-        scenarios.wait(2s)
-      }
-      :pasted => app.type_bytes(concat(["\u{1b}[200~", line, "\u{1b}[201~"]))
-    }
-
-    enter(app, "\n")
+    enter_as(app, entry, line)
     expect read_file_bytes("typed.mix") == read_file_bytes("script.mix")
     expect reasons(app.stderr(), "refused: ") == reasons(script.stderr, "line 1: ")
   })
@@ -1641,5 +1645,99 @@ test "anywhere else it's a space, and doesn't end a comment" with scenarios {
   stdout = "added track Kick, Vox\nKick muted\nadd track Kick Vox\nmute Kick\n"
   with_tool(() => {
     expect run_command("", input: input) == CommandResult { stdout }
+  })
+}
+
+table Ending | text: Str {
+  lf         | "\n"
+  cr_lf      | "\r\n"
+  cr         | "\r"
+}
+
+// Each line gets a space at its end, so that a blank one's LF doesn't join the CR before it.
+fn with_endings(text: Str, endings: [Ending]) -> Text {
+  var ended = ""
+  for at, line in text.lines() { ended += "{line} {endings[at % endings.size].text}" }
+  ended
+}
+
+test "a script means the same however its lines end, and however it arrives" (endings: [Ending; 5])
+    with scenarios {
+  script = "\u{feff}# Town Hall\n{every_kind_of_line}"
+  with_tool(() => {
+    expected = run_command("", input: script)
+    expect run_command("", input: with_endings(script, endings)) == expected
+
+    app = start_command("")
+    for byte in with_endings(script, endings).bytes {
+      app.type_bytes([byte])
+      scenarios.wait(10ms)
+    }
+
+    expect app.wait_for_exit(1s) == expected.exit_code
+    expect (app.stdout(), app.stderr()) == (expected.stdout, expected.stderr)
+  })
+}
+
+test "a line that ends in CR is carried out without waiting for an LF" with scenarios {
+  with_tool(() => {
+    app = start_command("")
+    app.type_text("add track Vox\r")
+    expect becomes_true(1s, () => app.stdout() == "added track Vox\n")
+  })
+}
+
+test "a plan means the same however its lines end" (endings: [Ending; 5], is_bad: Bool)
+    with scenarios {
+  contents = if is_bad { hall + "route PA PA\n" } else { hall }
+  with_tool(() => {
+    write_file("hall.mix", with_endings(contents, [:lf]))
+    expected = run_command("hall.mix", input: "show\nmute Vox")
+    saved = read_file("hall.mix")
+
+    write_file("hall.mix", with_endings(contents, endings))
+    expect run_command("hall.mix", input: "show\nmute Vox") == expected
+    if not is_bad { expect read_file("hall.mix")?.replace("\r\n", "\n") == saved }
+  })
+}
+
+table Gap      | text: Str  | is_break: Bool {
+  space        | " "        | false
+  no_break     | "\u{a0}"   | false
+  vertical_tab | "\u{b}"    | true
+  form_feed    | "\u{c}"    | true
+  next_line    | "\u{85}"   | true
+  line         | "\u{2028}" | true
+  paragraph    | "\u{2029}" | true
+}
+
+test "a line break is refused just if it's between a command's words, wherever the line comes from" (
+  gap: Gap,
+  is_padded: Bool,
+  is_pasted: Bool,
+) with scenarios {
+  place = each(0..7)
+  var line = ""
+  for at, word in ["add", "track", "Kick", "Vox", "#", "lead", ""] {
+    line += if at != place { " " } else if is_padded { " {gap.text} " } else { gap.text }
+    line += word
+  }
+
+  is_refused = gap.is_break and 1 <= place <= 3
+  refusals: List<Text> = if is_refused { [broken_line] } else { [] }
+  saved: Text? = if is_refused { none } else { "add track Kick Vox\n" }
+  with_tool(() => {
+    expect reasons(run_command("script.mix", input: line).stderr, "line 1: ") == refusals
+    expect read_file("script.mix") == saved
+
+    write_file("plan.mix", line)
+    opened = run_command("plan.mix", input: "show")
+    expect reasons(opened.stderr, "plan.mix line 1: ") == refusals
+    expect opened.stdout == (saved else "")
+
+    app = start_piped(:xterm, "typed.mix")
+    enter_as(app, if is_pasted { :pasted } else { :typed }, line)
+    expect reasons(app.stderr(), "refused: ") == refusals
+    expect read_file("typed.mix") == saved
   })
 }
