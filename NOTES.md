@@ -25,11 +25,14 @@ None.
 14. After `undo`, `show` and `gains` print exactly what they did before that change.
 15. After a copy, TO is fed by just the sources that feed FROM, each with the same level and tap.
 16. A copy changes nothing on my desk but the routes into TO.
+17. A script or a plan means the same whether its lines end in LF, CR LF or CR.
 
 ## Other rules
 - Part of a name is completed or suggested, but never acted on.
 - A line that isn't UTF-8 is refused, unless the bad bytes are all in its comment. The prompt shows
   each as `?`, and one that could begin a character only once the next key has come.
+- A vertical tab and a form feed are also the keys Ctrl-K and Ctrl-L. Outside a bracketed paste, the
+  prompt takes one as a line break if more comes right behind it, and the line has had no editing key.
 - A level is `-inf` (or `off`), or from -1000 to +1000 dB in steps of 0.01, with or without `dB`
   joined on. A finer one is refused and not rounded. Summed gains are rounded to 0.01 dB.
 - An output's gain includes its own fader and mute.
@@ -66,8 +69,8 @@ None.
   refused because of the file. A deletion that asks is refused after its yes.
 - The file has changed if its bytes have, whatever its dates say. It still holds the plan if it
   opens to the same desk.
-- A note keeps its bytes, even if they aren't UTF-8 or it ends in CR LF. A byte-order mark at the
-  top of the file is dropped.
+- A note keeps its bytes, even if they aren't UTF-8 or it ends in CR LF. One that ended in CR alone
+  is saved ending in LF. A byte-order mark at the top of the file is dropped.
 - In a script with a FILE, a change is refused if the replies to earlier ones couldn't be printed,
   so that the file never runs ahead of them (rule 12).
 - A typed session only learns that its output is lost when it next prints. The command whose reply

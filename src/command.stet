@@ -39,6 +39,10 @@ pub data Refused { message: Text }
 // Returns none for a blank line or a comment.
 pub fn parse(desk: Desk, line: [u8]) -> Command? {
   text = comment.strip(line).utf8() else fail Refused { message: "the line isn't UTF-8" }
+  if unicode.trim(text).chars.any(c => is_line_break(c)) {
+    fail Refused { message: "a command can't have a line break inside it" }
+  }
+
   words = unicode.words(text)
   first = try words.first()
   verb = Verb.from_name(first.lower_ascii())
@@ -55,6 +59,9 @@ pub fn parse(desk: Desk, line: [u8]) -> Command? {
     else => :change(parse_change(desk, verb, words[1..]))
   }
 }
+
+// These don't end a line, but may be drawn as if they did, so that two commands would pass for one.
+fn is_line_break(c: Char) -> Bool { c is '\u{b}' | '\u{c}' | '\u{85}' | '\u{2028}' | '\u{2029}' }
 
 // Returns a command's words as they were typed, with single spaces and no comment.
 pub fn words_of(line: [u8]) -> Text { unicode.words(comment.strip(line).utf8_lossy()).join(" ") }

@@ -49,8 +49,15 @@ test "no quoted text becomes a name, wherever it is in an add" (kind: Kind, quot
   quote = each("\"", "'")
   (before, after) = each(("", ""), ("Kick2 ", ""), ("", " Snare"))
   closing = each(quote, "")
-  expect refusal("add {kind} {before}{quote}{quoted}{closing}{after}")
-    == "a name is one word, without quotes"
+  line = "add {kind} {before}{quote}{quoted}{closing}{after}"
+  words = unicode.trim(comment.strip(line).utf8_lossy())
+  is_broken = ["\u{b}", "\u{c}", "\u{85}", "\u{2028}", "\u{2029}"].any(gap => words.contains(gap))
+  expect refusal(line)
+    == if is_broken {
+      "a command can't have a line break inside it"
+    } else {
+      "a name is one word, without quotes"
+    }
 }
 
 test "any other word is a name, just as it's spelled" (first: Char, rest: Text) {

@@ -1,5 +1,4 @@
 // Where commands and answers come from: a prompt on a terminal, or else plain lines.
-import io
 import screen_io { Interrupted, ScreenIo }
 import terminal { NoTerminal }
 import extra/prompt
@@ -9,6 +8,7 @@ import ./completion
 import ./desk { Desk }
 import ./keyboard { Keyboard }
 import ./keys
+import ./lines { LineReader }
 import ./output { Replies }
 
 // A dumb terminal has someone typing at it, but no prompt.
@@ -18,7 +18,7 @@ pub unique type Input {
   pub readonly is_typed: Bool,
   pub readonly has_prompt: Bool,
   editor: prompt.Input,
-  reader: io.Reader,
+  reader: LineReader,
   unread: Deque<List<u8>> = Deque(),
   pub readonly is_mid_paste: Bool = false,
   pub readonly line_number: Int = 0,
@@ -31,7 +31,7 @@ pub fn Input.new() -> Input {
     is_typed,
     has_prompt: is_typed and can_prompt(),
     editor: prompt.Input.new("mix> ", []),
-    reader: io.stdin(),
+    reader: LineReader.new(),
   }
 }
 

@@ -6,13 +6,13 @@ import sockets
 import tasks
 import unix { InputMode }
 import ./keys { Keys }
+import ./lines { line_ends }
 
 const ctrl_c: u8 = 0x03
 const ctrl_q: u8 = 0x11
 const ctrl_s: u8 = 0x13
 const ctrl_z: u8 = 0x1a
 const ctrl_backslash: u8 = 0x1c
-const line_ends = ascii_set("\r\n")
 
 // A long paste comes in pieces, with about this long between them at most.
 const paste_gap = 5ms
@@ -38,7 +38,12 @@ pub Keyboard is ScreenIo {
   fn read(self, max_bytes: Size) -> ScreenIo.read {
     while Unread.is_empty() {
       read = ScreenIo.read(max_bytes)
-      :bytes(bytes) = read else return read
+      :bytes(first) = read else return read
+      var bytes = copy first
+      while keys.may_end_in_break(bytes) and read_within(paste_gap, 1) is some(next) {
+        bytes += next
+      }
+
       Unread.add(bytes)
     }
 
@@ -108,7 +113,7 @@ pub fn set_aside_keys() {
 // usual mode.
 fn read_keys() -> List<u8> {
   var typed = List<u8>(), is_paused = false, wait = 0s
-  while read_within(wait) is some(piece) {
+  while read_within(wait, 4096) is some(piece) {
     for key in piece {
       match key {
         keyboard.ctrl_s => is_paused = true
@@ -134,7 +139,7 @@ fn read_keys() -> List<u8> {
   typed
 }
 
-fn read_within(wait: Duration) -> List<u8>? {
-  read = tasks.cancel_when(() => Stdin.read(4096), () => { _ = tasks.sleep(wait) })
+fn read_within(wait: Duration, max_bytes: Size) -> List<u8>? {
+  read = tasks.cancel_when(() => Stdin.read(max_bytes), () => { _ = tasks.sleep(wait) })
   if read is :ok(bytes) { bytes } else { none }
 }

@@ -3,26 +3,43 @@
 // for it.
 import system
 
-// `partial` is the start of a character whose other bytes haven't come.
-pub type Keys { ready: Deque<u8> = Deque(), partial: List<u8> = [] }
+// `partial` is the start of a character whose other bytes haven't come. `is_editing` is true once
+// the line has had a key that isn't text.
+pub type Keys { ready: Deque<u8> = Deque(), partial: List<u8> = [], is_editing: Bool = false }
 
 pub fn Keys.new() -> Keys { Keys {} }
 
+// Takes bytes that came together.
 pub fn Keys.add(edit self, bytes: [u8]) {
   @partial.extend(bytes)
   whole = @partial.trim_partial_char().size
-  for c in system.decode_file_name(@partial[..whole]).chars {
-    for byte in for_editor(c).bytes { @ready.push_back(byte) }
+  chars = system.decode_file_name(@partial[..whole]).char_list()
+  for at, c in chars {
+    is_in_text = not @is_editing and (at + 1 < chars.size or whole < @partial.size)
+    for byte in for_editor(c, is_in_text).bytes { @ready.push_back(byte) }
+    match c {
+      '\r' | '\n' | '\u{3}' => @is_editing = false
+      '\t' | '\u{b}' | '\u{c}' => {}
+      else => if c < ' ' { @is_editing = true }
+    }
   }
 
   @partial.remove_range(0, whole)
 }
 
-// The control characters beyond ASCII are valid, but the editor drops them too.
-fn for_editor(c: Char) -> Text {
-  if c is not '\u{80}'..='\u{9f}' { return "{c}" }
-  "{c}".bytes.map(byte => system.decode_file_name([byte])).join("")
+fn for_editor(c: Char, is_in_text: Bool) -> Text {
+  match c {
+    // These are also Ctrl-K and Ctrl-L. The line separator means the same in a line, and is no key.
+    '\u{b}' | '\u{c}' if is_in_text => "\u{2028}"
+
+    // The control characters beyond ASCII are valid, but the editor drops them too.
+    '\u{80}'..='\u{9f}' => "{c}".bytes.map(byte => system.decode_file_name([byte])).join("")
+    else => "{c}"
+  }
 }
+
+// Returns true if the last byte is a line break or a key, depending on whether more came with it.
+pub fn may_end_in_break(bytes: [u8]) -> Bool { bytes.last() is some(0x0b | 0x0c) }
 
 pub fn Keys.is_empty(self) -> Bool { @ready.is_empty() }
 

@@ -391,8 +391,8 @@ data Note { before: Space, after: Space, scraps: List<Scrap> }
 // Returns the note from its # on.
 fn Note.bytes(self, is_on_own_line: Bool) -> List<u8> {
   written = @scraps.flat_map(scrap => match scrap {
-    :bytes(bytes) => bytes.filter(byte => byte != '\n')
-    :text(text) => text.bytes.filter(byte => byte != '\n')
+    :bytes(bytes) => bytes.filter(byte => byte is not '\n' | '\r')
+    :text(text) => text.bytes.filter(byte => byte is not '\n' | '\r')
     :yes => concat(["yes "])
     :bus => concat(["Mains "])
     :tap => concat(["pre "])
@@ -1739,5 +1739,15 @@ test "a line break is refused just if it's between a command's words, wherever t
     enter_as(app, if is_pasted { :pasted } else { :typed }, line)
     expect reasons(app.stderr(), "refused: ") == refusals
     expect read_file("typed.mix") == saved
+  })
+}
+
+test "Ctrl-K and Ctrl-L are still keys, when they come alone or after another editing key"
+    with scenarios {
+  with_tool(() => {
+    app = start_at_prompt()
+    press(app, "delete Kick\u{1}\u{b}mute Band\r", "Band muted\nmix>")
+    enter_as(app, :typed_slowly, "mute Ki\u{c}c\u{b}k")
+    press(app, "", "Kick muted\nmix>")
   })
 }

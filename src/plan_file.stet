@@ -5,6 +5,7 @@ import ./change { Change }
 import ./command { Refused }
 import ./comment
 import ./desk { Desk }
+import ./lines { without_lone_cr }
 import ./report
 
 // `notes` are the lines that had a comment when the file was opened. `seen` is what it held when
@@ -123,7 +124,8 @@ fn plan_lines(desk: Desk) -> List<u8> {
 // Returns the desk, and the notes as they'll be saved.
 fn read_plan(contents: [u8]) -> (Desk, List<u8>) {
   var desk = Desk.new(), notes = List<u8>()
-  for at, line in (contents.strip_prefix("\u{feff}") else contents).split('\n') {
+  text = without_lone_cr(contents.strip_prefix("\u{feff}") else contents)
+  for at, line in text.split('\n') {
     has_command = apply_line(edit desk, line) catch Refused(refused) {
       fail BadLine { number: at + 1, reason: refused.message }
     }
