@@ -9,6 +9,7 @@ import ./keys { Keys }
 import ./lines { line_ends }
 
 const ctrl_c: u8 = 0x03
+const ctrl_d: u8 = 0x04
 const ctrl_q: u8 = 0x11
 const ctrl_s: u8 = 0x13
 const ctrl_z: u8 = 0x1a
@@ -75,26 +76,30 @@ pub fn Watch.sees_ctrl_c(edit self) -> Bool {
   // In any other mode, the terminal holds keys back until their line has ended.
   if not @is_raw { set_mode(:raw) }
   typed = read_keys()
-  (before, after) = typed.cut(ctrl_c)
-  if not before.is_empty() {
-    @is_half_typed = @has_looked and before.find_in(line_ends) is none
-  }
-
-  @has_looked = true
 
   // In raw mode, the lines of a reader such as `tee` don't start at the left. So a pipe only gets
   // it once there are keys, which a later Backspace has to be able to reach.
   @is_raw = @is_raw or not typed.is_empty() or Terminal.is_terminal(:output)
   if not @is_raw { keep_keys() }
 
-  // Ctrl-C also discards a line that was being typed, but not the last line of a paste.
-  if after is some(rest) and not @is_half_typed {
-    Unread.add(before + rest)
-  } else {
-    Unread.add(typed)
-  }
+  (before, after) = typed.cut(ctrl_c)
+  @keep(before)
+  rest = after else return false
 
-  after is not none
+  // Ctrl-C also discards a line that was being typed, but not the last line of a paste.
+  if @is_half_typed { Unread.add([ctrl_c]) }
+  Unread.add(rest)
+  true
+}
+
+// Keys that came with the command, or with the end of a line, are taken for a paste. A Ctrl-D that
+// didn't was meant for the output, and mustn't end the session later.
+fn Watch.keep(edit self, typed: [u8]) {
+  is_pasted = not @has_looked or typed.find_in(line_ends) is not none
+  kept = typed.filter(key => is_pasted or key != ctrl_d)
+  if not kept.is_empty() { @is_half_typed = not is_pasted }
+  @has_looked = true
+  Unread.add(kept)
 }
 
 // Returns the lines as they have to be written to standard output.

@@ -250,6 +250,15 @@ def ctrl_c_discards_a_line_that_was_being_typed(session):
     session.type("\rquit\r")
 
 
+def ctrl_d_in_a_table_does_not_leave(session):
+    session.type("gains\r")
+    session.wait_for("PA (main)")
+    session.type(CTRL_D + CTRL_C)
+    session.wait_for(STOPPED)
+    session.type("unmute PA\rquit\r")
+    session.wait_for("PA unmuted")
+
+
 def ctrl_c_in_replies_leaves_the_pastes_show_whole(session):
     session.paste("\r".join(["help"] * 400 + ["show", "unmute PA"]))
     session.wait_for("list the commands")
@@ -354,6 +363,7 @@ for term in ["xterm", "dumb"]:
 for leave in [
     ctrl_c_keeps_the_unfinished_line_of_a_paste,
     ctrl_c_discards_a_line_that_was_being_typed,
+    ctrl_d_in_a_table_does_not_leave,
     ctrl_c_in_replies_leaves_the_pastes_show_whole,
     ctrl_s_and_ctrl_q_pause_a_table,
 ]:
