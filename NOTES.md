@@ -54,6 +54,8 @@ None.
   of a paste at the prompt.
 - A Ctrl-C that's pressed during the replies to a bracketed paste stops nothing in that paste. Behind
   any other paste it waits, and stops the first long output.
+- At the prompt, Ctrl-C doesn't reach a program such as `tee`. What that prints of a long table may
+  not start at the left once keys have been typed ahead, or now and then by chance.
 - Ctrl-Z and Ctrl-\ work during long output. During any other command they wait for the prompt.
 - Keys that follow `quit` are left for the shell, unless long output came first and they were read
   in the search for Ctrl-C.

@@ -18,6 +18,9 @@ const ctrl_backslash: u8 = 0x1c
 // A long paste comes in pieces, with about this long between them at most.
 const paste_gap = 5ms
 
+// How long Ctrl-C may go unseen while output goes to a pipe.
+const peek_period = 100ms
+
 // This is the terminal's usual mode, but with no echo and no signals.
 pub fn keep_keys() { set_mode(:no_echo) }
 
@@ -61,6 +64,7 @@ pub unique type Watch {
   has_looked: Bool = false,
   is_half_typed: Bool = false,
   is_raw: Bool = false,
+  peeked_at: MonotonicTime? = none,
 } cleanup stop_watching(has_prompt)
 
 // With no prompt, Ctrl-C is a signal, and this sees nothing.
@@ -72,16 +76,7 @@ fn stop_watching(has_prompt: Bool) {
 
 pub fn Watch.sees_ctrl_c(edit self) -> Bool {
   if not @has_prompt { return false }
-
-  // In any other mode, the terminal holds keys back until their line has ended.
-  if not @is_raw { set_mode(:raw) }
-  typed = read_keys()
-
-  // In raw mode, the lines of a reader such as `tee` don't start at the left. So a pipe only gets
-  // it once there are keys, which a later Backspace has to be able to reach.
-  @is_raw = @is_raw or not typed.is_empty() or Terminal.is_terminal(:output)
-  if not @is_raw { keep_keys() }
-
+  typed = if @is_raw { read_keys() } else { @peek() }
   (before, after) = typed.cut(ctrl_c)
   @keep(before)
   rest = after else return false
@@ -90,6 +85,24 @@ pub fn Watch.sees_ctrl_c(edit self) -> Bool {
   if @is_half_typed { Unread.add([ctrl_c]) }
   Unread.add(rest)
   true
+}
+
+// Only a raw terminal gives up keys before their line has ended. But the lines that a reader such
+// as `tee` prints on one don't start at the left. So with a pipe it's made raw seldom, once the
+// reader has caught up, and only stays so if there are keys, which a later Backspace has to reach.
+fn Watch.peek(edit self) -> List<u8> {
+  is_piped = not Terminal.is_terminal(:output)
+  if is_piped {
+    if @peeked_at is some(at) and Clock.monotonic() - at < peek_period { return [] }
+    _ = tasks.sleep(1ms)
+    @peeked_at = Clock.monotonic()
+  }
+
+  set_mode(:raw)
+  typed = read_keys()
+  @is_raw = not is_piped or not typed.is_empty()
+  if not @is_raw { keep_keys() }
+  typed
 }
 
 // Keys that came with the command, or with the end of a line, are taken for a paste. A Ctrl-D that
