@@ -1,7 +1,9 @@
 # Notes
 
 ## Open questions
-None.
+- Rule 8 can only hold while the program runs. Once it has printed the plan and ended, a Ctrl-C can
+  still discard what a slow terminal, or a `tee` in front of one, hasn't shown yet. Should a session
+  with no FILE also leave its plan in a file? For now it touches none.
 
 ## Rules that must always hold
 1. My routing never has a feedback loop, and a route is only called a loop if it would make one.
@@ -32,7 +34,8 @@ None.
 - A line that isn't UTF-8 is refused, unless the bad bytes are all in its comment. The prompt shows
   each as `?`, and one that could begin a character only once the next key has come.
 - A vertical tab and a form feed are also the keys Ctrl-K and Ctrl-L. Outside a bracketed paste, the
-  prompt takes one as a line break if more comes right behind it, and the line has had no editing key.
+  prompt takes one as a line break if more comes right behind it, and the line has had no editing
+  key.
 - A level is `-inf` (or `off`), or from -1000 to +1000 dB in steps of 0.01, with or without `dB`
   joined on. A finer one is refused and not rounded. Summed gains are rounded to 0.01 dB.
 - An output's gain includes its own fader and mute.
@@ -50,10 +53,10 @@ None.
 - The prompt's own question takes a bare `yes` or `no`, and goes on waiting if a comment follows it.
 - Output that Ctrl-C stopped ends with a line that says it's incomplete. The plan that's printed on
   leaving then starts again. Ctrl-C ends a script as usual.
-- A Ctrl-C that stops output discards a line that was half typed, but leaves the unfinished last line
-  of a paste at the prompt.
-- A Ctrl-C that's pressed during the replies to a bracketed paste stops nothing in that paste. Behind
-  any other paste it waits, and stops the first long output.
+- A Ctrl-C that stops output discards a line that was half typed, but leaves the unfinished last
+  line of a paste at the prompt.
+- A Ctrl-C that's pressed during the replies to a bracketed paste stops nothing in that paste.
+  Behind any other paste it waits, and stops the first long output.
 - At the prompt, Ctrl-C doesn't reach a program such as `tee`. What that prints of a long table may
   not start at the left once keys have been typed ahead, or now and then by chance.
 - Ctrl-Z and Ctrl-\ work during long output. During any other command they wait for the prompt.

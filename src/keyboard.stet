@@ -60,22 +60,22 @@ pub Keyboard is ScreenIo {
 
 // Looks for Ctrl-C during long output, and keeps the other keys for the prompt.
 pub unique type Watch {
-  has_prompt: Bool,
+  reads_keys: Bool,
   has_looked: Bool = false,
   is_half_typed: Bool = false,
   is_raw: Bool = false,
   peeked_at: MonotonicTime? = none,
-} cleanup stop_watching(has_prompt)
+} cleanup stop_watching(reads_keys)
 
-// With no prompt, Ctrl-C is a signal, and this sees nothing.
-pub fn Watch.new(has_prompt: Bool) -> Watch { Watch { has_prompt } }
+// One that doesn't read keys sees nothing, and leaves the terminal alone.
+pub fn Watch.new(reads_keys: Bool) -> Watch { Watch { reads_keys } }
 
-fn stop_watching(has_prompt: Bool) {
-  if has_prompt { keep_keys() }
+fn stop_watching(reads_keys: Bool) {
+  if reads_keys { keep_keys() }
 }
 
 pub fn Watch.sees_ctrl_c(edit self) -> Bool {
-  if not @has_prompt { return false }
+  if not @reads_keys { return false }
   typed = if @is_raw { read_keys() } else { @peek() }
   (before, after) = typed.cut(ctrl_c)
   @keep(before)

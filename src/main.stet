@@ -69,6 +69,7 @@ fn run_and_print_plan(edit plan: Plan, edit input: Input) -> u8 {
     fail e
   }
 
+  // With no more prompts, what's typed from here on is left for the shell.
   if input.has_prompt { keyboard.allow_signals() }
   print_last_plan(plan, :output)
   exit_code
@@ -96,14 +97,13 @@ fn print_last_plan(plan: Plan, stream: Stream) {
   if desk.ids().is_empty() or (plan.file is some(file) and file.holds(desk)) { return }
   loop {
     output.send(stream, "# To carry on another time, paste these lines at the prompt.\n")
-    if output.print_lines(
+    is_whole = output.print_lines(
       is_typed: true,
-      has_prompt: false,
+      reads_keys: false,
       stream,
       print => report.plan(desk, print),
-    ) {
-      return
-    }
+    )
+    if is_whole { return }
   }
 }
 

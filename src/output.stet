@@ -52,16 +52,17 @@ pub fn send(stream: Stream, text: Str) {
 }
 
 // Prints the lines that `write` gives it. Returns false if Ctrl-C stopped that, which only a person
-// who's typing can do. A script is ended by Ctrl-C as usual.
+// who's typing can do. It's a key if `reads_keys`, and otherwise a signal, which ends a script as
+// usual.
 pub fn print_lines(
   is_typed: Bool,
-  has_prompt: Bool,
+  reads_keys: Bool,
   stream: Stream,
   write: fn(fn(Str) fails Stopped | Lost) fails Stopped | Lost,
 ) -> Bool {
   {
     if is_typed {
-      print_until_ctrl_c(has_prompt, stream, write)
+      print_until_ctrl_c(reads_keys, stream, write)
     } else {
       write(line => Replies.print(line))
     }
@@ -74,12 +75,12 @@ pub fn print_lines(
 }
 
 fn print_until_ctrl_c(
-  has_prompt: Bool,
+  reads_keys: Bool,
   stream: Stream,
   write: fn(fn(Str) fails Stopped | Lost) fails Stopped | Lost,
 ) {
   sockets.receive_signals([:int], signals => {
-    var watch = Watch.new(has_prompt), batch = "", started = Clock.monotonic()
+    var watch = Watch.new(reads_keys), batch = "", started = Clock.monotonic()
     write(line => {
       batch += "{line}\n"
       if batch.size < batch_bytes and Clock.monotonic() - started < batch_time { return }

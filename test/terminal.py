@@ -26,7 +26,7 @@ PLAN += [" ".join(["route", *GROUPS[at:], "PA"]) for at in range(len(GROUPS))]
 
 
 class Session:
-    """The program on a terminal, with a plan typed in. `pipe` redirects it, in a shell's words."""
+    """The program on a terminal, with a plan typed in. `pipe` redirects its output."""
 
     def __init__(self, term, pipe="", plan=PLAN):
         self.unread, self.is_piped = b"", pipe != ""
