@@ -1,10 +1,5 @@
 # Notes
 
-## Open questions
-- Rule 8 can only hold while the program runs. Once it has printed the plan and ended, a Ctrl-C can
-  still discard what a slow terminal, or a `tee` in front of one, hasn't shown yet. Should a session
-  with no FILE also leave its plan in a file? For now it touches none.
-
 ## Rules that must always hold
 1. My routing never has a feedback loop, and a route is only called a loop if it would make one.
 2. A command that's refused leaves my desk as it was.
@@ -16,8 +11,8 @@
    minus infinity.
 6. A bus that others depend on is never deleted until I say yes.
 7. Deleting something takes its own routes with it, and leaves every other route as it was.
-8. Ctrl-C never loses a plan that I typed, however often I press it and wherever my output goes.
-   Leaving prints the whole of it, unless my file holds it.
+8. While the program runs, Ctrl-C never loses a plan that I typed, however often I press it and
+   wherever my output goes. Leaving prints the whole of it, unless my file holds it.
 9. What I write in a comment never changes my desk, or what a command does.
 10. Whatever `show` prints rebuilds the same desk, whichever names were accepted.
 11. A script whose output Ctrl-C cut short never exits with 0.
