@@ -1751,3 +1751,230 @@ test "Ctrl-K and Ctrl-L are still keys, when they come alone or after another ed
     press(app, "", "Kick muted\nmix>")
   })
 }
+
+test "a track's three ways to the mains are summed, and a mute takes one away" with scenarios {
+  input = """
+    add track Kick
+    add group Drums Crush
+    add main PA
+    route Kick Drums Crush PA
+    route Drums PA
+    send Crush PA -6
+    fader Drums -3
+    fader PA -1
+    gains
+    mute Crush
+    gains
+
+    """
+  stdout = """
+    added track Kick
+    added group Drums, Crush
+    added main PA
+    Kick -> Drums
+    Kick -> Crush
+    Kick -> PA
+    Drums -> PA
+    Crush -[-6 post]-> PA
+    Drums fader at -3 dB
+    PA fader at -1 dB
+    PA (main)
+      Kick    +5.88 dB  Kick -> Drums -> PA (-4.00 dB)
+                        Kick -> Crush -[-6 post]-> PA (-7.00 dB)
+                        Kick -> PA (-1.00 dB)
+    Crush muted
+    PA (main)
+      Kick    +3.65 dB  Kick -> Drums -> PA (-4.00 dB)
+                        Kick -> PA (-1.00 dB)
+
+    """
+  with_tool(() => {
+    expect run_command("", input: input) == CommandResult { stdout }
+  })
+}
+
+test "a fader that's off leaves only a pre-fader send, and a mute leaves nothing" with scenarios {
+  input = """
+    add track Vox
+    add aux Wedge Verb
+    add main PA
+    send Vox Wedge -3 pre
+    send Vox Verb -10
+    route Verb PA
+    route Vox PA
+    gains PA
+    fader Vox off
+    gains PA Wedge
+    mute Vox
+    gains Wedge
+    unmute Vox
+    mute Wedge
+    gains Wedge
+
+    """
+  stdout = """
+    added track Vox
+    added aux Wedge, Verb
+    added main PA
+    Vox -[-3 pre]-> Wedge
+    Vox -[-10 post]-> Verb
+    Verb -> PA
+    Vox -> PA
+    PA (main)
+      Vox    +2.39 dB  Vox -[-10 post]-> Verb -> PA (-10.00 dB)
+                       Vox -> PA (0.00 dB)
+    Vox fader at -inf dB
+    PA (main)
+      Vox     -inf dB  routed, but silent
+    Wedge (aux)
+      Vox    -3.00 dB  Vox -[-3 pre]-> Wedge (-3.00 dB)
+    Vox muted
+    Wedge (aux)
+      Vox     -inf dB  routed, but silent
+    Vox unmuted
+    Wedge muted
+    Wedge (aux, muted)
+      Vox     -inf dB  routed, but silent
+
+    """
+  with_tool(() => {
+    expect run_command("", input: input) == CommandResult { stdout }
+  })
+}
+
+test "a level is read as engineers write it, and is refused if it's too fine or too large"
+    with scenarios {
+  input = """
+    add track Vox
+    fader Vox +2.50dB
+    fader Vox -1000
+    fader Vox -0
+    fader Vox -0.25
+    fader Vox 1000.01
+    fader Vox inf
+    fader Vox -6 dB
+    fader Vox 0.125
+    show
+
+    """
+  stdout = """
+    added track Vox
+    Vox fader at +2.5 dB
+    Vox fader at -1000 dB
+    Vox fader at 0 dB
+    Vox fader at -0.25 dB
+    add track Vox
+    fader Vox -0.25
+
+    """
+  stderr = """
+    line 6: "1000.01" isn't a level; give -inf, or dB from -1000 to +1000 in steps of 0.01
+    line 7: "inf" isn't a level; give -inf, or dB from -1000 to +1000 in steps of 0.01
+    line 8: usage: fader NAME DB
+    line 9: "0.125" isn't a level; give -inf, or dB from -1000 to +1000 in steps of 0.01
+
+    """
+  with_tool(() => {
+    expect run_command("", input: input) == CommandResult { exit_code: 1, stdout, stderr }
+  })
+}
+
+test "a command with several names is carried out for all of them or for none" with scenarios {
+  input = """
+    add track Kick
+    add group Drums Band
+    add main PA
+    route Kick Drums Band PA
+    send Drums Band -inf
+    add aux Wedge KICK
+    unroute Drums Band PA
+    route Band PA Drums
+    unroute Kick PA Band
+    show
+
+    """
+  stdout = """
+    added track Kick
+    added group Drums, Band
+    added main PA
+    Kick -> Drums
+    Kick -> Band
+    Kick -> PA
+    Drums -[-inf post]-> Band
+    Kick no longer feeds PA
+    Kick no longer feeds Band
+    add track Kick
+    add group Drums Band
+    add main PA
+    route Kick Drums
+    send Drums Band -inf post
+
+    """
+  stderr = """
+    line 6: the name KICK is taken
+    line 7: Drums doesn't feed PA
+    line 8: that would make a loop: Band -> Drums -> Band
+
+    """
+  with_tool(() => {
+    expect run_command("", input: input) == CommandResult { exit_code: 1, stdout, stderr }
+  })
+}
+
+test "a desk that lacks outputs or tracks says so, and a near name is only suggested"
+    with scenarios {
+  input = """
+    gains
+    add group Drums
+    add aux Wedge
+    gains
+    gains Drums
+    route Drums
+    mute wdg
+    delete Drums
+    show
+
+    """
+  stdout = """
+    no outputs yet; add a main or an aux
+    added group Drums
+    added aux Wedge
+    Wedge (aux)
+      no tracks yet
+    deleted Drums
+    add aux Wedge
+
+    """
+  stderr = """
+    line 5: Drums is a group; the outputs are the auxes and mains
+    line 6: name the buses, since ticking them needs a terminal
+    line 7: nothing is named "wdg"; did you mean Wedge?
+
+    """
+  with_tool(() => {
+    expect run_command("", input: input) == CommandResult { exit_code: 1, stdout, stderr }
+  })
+}
+
+test "a plan and a script can have a byte-order mark, and names in any alphabet" with scenarios {
+  contents = "\u{feff}add track Flöte 鼓\r\nadd main PA\r\nroute flöte PA\r\nsend 鼓 PA -2 pre"
+  stdout = """
+    Flöte fader at -4.5 dB
+    PA (main)
+      Flöte    -4.50 dB  Flöte -> PA (-4.50 dB)
+      鼓       -2.00 dB  鼓 -[-2 pre]-> PA (-2.00 dB)
+
+    """
+  with_tool(() => {
+    write_file("hall.mix", contents)
+    expect run_command("hall.mix", input: "\u{feff}fader FLÖTE -4.5\ngains\n")
+      == CommandResult { stdout }
+  })
+}
+
+test "only one file can be named" with scenarios {
+  with_tool(() => {
+    ran = run_command("gig.mix other.mix", input: "add track Vox\n")
+    expect ran.exit_code == 2 and ran.stdout == "" and ran.stderr.starts_with("mixbus: ")
+  })
+}
