@@ -1,6 +1,6 @@
 // Where commands and answers come from: a prompt on a terminal, or else plain lines.
 import screen_io { Interrupted, ScreenIo }
-import terminal { NoTerminal }
+import terminal
 import extra/prompt
 import ./command { Refused }
 import ./comment
@@ -10,41 +10,29 @@ import ./keyboard { Keyboard }
 import ./keys
 import ./lines { LineReader }
 import ./output { Replies }
+import ./session_kind { SessionKind }
 
-// A dumb terminal has someone typing at it, but no prompt.
 // `unread` holds the later lines of a paste, or a line that was read as an answer but wasn't one.
 // `is_mid_paste` says that the last line to be returned was such a line of a paste.
 pub unique type Input {
-  pub readonly is_typed: Bool,
-  pub readonly has_prompt: Bool,
+  pub readonly kind: SessionKind,
   editor: prompt.Input,
   reader: LineReader,
   unread: Deque<List<u8>> = Deque(),
   pub readonly is_mid_paste: Bool = false,
   pub readonly line_number: Int = 0,
 }
-  claim if @has_prompt { @is_typed }
 
-pub fn Input.new() -> Input {
-  is_typed = Terminal.is_terminal(:input)
-  Input {
-    is_typed,
-    has_prompt: is_typed and can_prompt(),
-    editor: prompt.Input.new("mix> ", []),
-    reader: LineReader.new(),
-  }
-}
-
-fn can_prompt() -> Bool {
-  terminal.prompt(_ => true) catch NoTerminal(_) { false }
+pub fn Input.new(kind: SessionKind) -> Input {
+  Input { kind, editor: prompt.Input.new("mix> ", []), reader: LineReader.new() }
 }
 
 // Returns none when the input has ended. The desk's names are offered as completions.
 pub fn Input.next_line(edit self, desk: Desk) -> List<u8>? {
   output.send_replies()
-  @is_mid_paste = @has_prompt and not @unread.is_empty()
+  @is_mid_paste = @kind is :prompt and not @unread.is_empty()
   while @unread.is_empty() {
-    if not @has_prompt {
+    if @kind is not :prompt {
       @unread.push_back(try @reader.read_line())
       continue
     }
@@ -67,7 +55,7 @@ pub fn Input.next_line(edit self, desk: Desk) -> List<u8>? {
 // Shows a list with some choices ticked already, and returns the positions of those that end up
 // ticked. Returns none after Esc or Ctrl-C.
 pub fn Input.tick(self, question: Str, choices: [Text], ticked: [Bool]) -> List<Size>? {
-  require @has_prompt
+  require @kind is :prompt
 
   var menu = prompt.Menu.new(question, choices)
   for at, is_ticked in ticked {
@@ -81,7 +69,7 @@ pub fn Input.tick(self, question: Str, choices: [Text], ticked: [Bool]) -> List<
 
 // At the prompt, Enter by itself and Ctrl-C both mean no.
 pub fn Input.confirm(edit self, question: Str) -> Bool {
-  if not @has_prompt { return @confirm_by_next_line(question) }
+  if @kind is not :prompt { return @confirm_by_next_line(question) }
   terminal.prompt(screen => with ScreenIo = screen, ScreenIo = Keyboard {} {
     prompt.confirm(question, false) catch Interrupted(_) { false }
   })

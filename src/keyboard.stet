@@ -60,22 +60,15 @@ pub Keyboard is ScreenIo {
 
 // Looks for Ctrl-C during long output, and keeps the other keys for the prompt.
 pub unique type Watch {
-  reads_keys: Bool,
   has_looked: Bool = false,
   is_half_typed: Bool = false,
   is_raw: Bool = false,
   peeked_at: MonotonicTime? = none,
-} cleanup stop_watching(reads_keys)
+} cleanup keep_keys()
 
-// One that doesn't read keys sees nothing, and leaves the terminal alone.
-pub fn Watch.new(reads_keys: Bool) -> Watch { Watch { reads_keys } }
-
-fn stop_watching(reads_keys: Bool) {
-  if reads_keys { keep_keys() }
-}
+pub fn Watch.new() -> Watch { Watch {} }
 
 pub fn Watch.sees_ctrl_c(edit self) -> Bool {
-  if not @reads_keys { return false }
   typed = if @is_raw { read_keys() } else { @peek() }
   (before, after) = typed.cut(ctrl_c)
   @keep(before)

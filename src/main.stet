@@ -7,11 +7,12 @@ import terminal
 import ./command { Refused }
 import ./input { Input }
 import ./keyboard
-import ./output { Direct, Lost, Queued, Replies, Stream }
+import ./output { Lost, Printer, Replies, Stream }
 import ./plan { Plan }
 import ./plan_file { BadLine, PlanFile }
 import ./report
 import ./session
+import ./session_kind
 
 // Only saving writes to a file.
 claim never uses files except [files.read, PlanFile.save]
@@ -26,7 +27,7 @@ Options is cli.Cli { file as "FILE" }
 // Returns the exit code, which is 1 if a script had a command refused.
 fn run_commands(edit plan: Plan, edit input: Input) -> u8 {
   var exit_code: u8 = 0
-  if input.has_prompt {
+  if input.kind is :prompt {
     if plan.file is some(file) {
       Replies.print("{if file.is_new() { "new plan" } else { "opened" }} {file.name()}")
     }
@@ -36,7 +37,7 @@ fn run_commands(edit plan: Plan, edit input: Input) -> u8 {
 
   while input.next_line(plan.desk) is some(line) {
     next = session.run_line(edit plan, edit input, line) catch Refused(refused) {
-      if input.has_prompt {
+      if input.kind is :prompt {
         io.print_error("refused: {refused.message}")
       } else {
         io.print_error("line {input.line_number}: {refused.message}")
@@ -63,14 +64,14 @@ fn run_typed_commands(edit plan: Plan, edit input: Input) -> u8 {
 }
 
 fn run_and_print_plan(edit plan: Plan, edit input: Input) -> u8 {
-  if input.has_prompt { keyboard.keep_keys() }
+  if input.kind is :prompt { keyboard.keep_keys() }
   exit_code = run_commands(edit plan, edit input) catch e {
     if e is not Lost(_) { print_last_plan(plan, :output) }
     fail e
   }
 
   // With no more prompts, what's typed from here on is left for the shell.
-  if input.has_prompt { keyboard.allow_signals() }
+  if input.kind is :prompt { keyboard.allow_signals() }
   print_last_plan(plan, :output)
   exit_code
 }
@@ -91,25 +92,17 @@ fn rescue(plan: Plan, message: Str) {
   } catch Lost(_) {}  // There's nowhere left to say so.
 }
 
-// Prints the plan if this is the only copy, and so starts again if Ctrl-C cuts it short.
+// Prints the plan if this is the only copy.
 fn print_last_plan(plan: Plan, stream: Stream) {
   desk = plan.desk
   if desk.ids().is_empty() or (plan.file is some(file) and file.holds(desk)) { return }
-  loop {
-    output.send(stream, "# To carry on another time, paste these lines at the prompt.\n")
-    is_whole = output.print_lines(
-      is_typed: true,
-      reads_keys: false,
-      stream,
-      print => report.plan(desk, print),
-    )
-    if is_whole { return }
-  }
+  heading = "# To carry on another time, paste these lines at the prompt."
+  output.print_whole(stream, heading, print => report.plan(desk, print))
 }
 
 fn run(path: Path?) -> u8 {
   // `Console` can't say that a line was lost, so only a script's replies go through it.
-  claim never uses Console except [Direct.print, output.send, terminal.prompt, ScreenIo]
+  claim never uses Console except [Printer.print, output.send, terminal.prompt, ScreenIo]
 
   var plan = Plan.new()
   if path is some(named) {
@@ -119,11 +112,13 @@ fn run(path: Path?) -> u8 {
     }
   }
 
-  var input = Input.new()
-  if input.is_typed {
-    with Replies = Queued {} { run_typed_commands(edit plan, edit input) }
-  } else {
-    with Replies = Direct {} { run_commands(edit plan, edit input) }
+  kind = session_kind.detect()
+  var input = Input.new(kind)
+  with Replies = Printer.new(kind) {
+    match kind {
+      :script => run_commands(edit plan, edit input)
+      :dumb_terminal | :prompt => run_typed_commands(edit plan, edit input)
+    }
   }
 }
 

@@ -1,13 +1,14 @@
 // Replies and long output. When someone is typing, neither Ctrl-C nor a reader that has gone may
 // end the program at once, since it may have the only copy of the plan.
 import io
-import sockets
+import sockets { SignalQueue }
 import ./keyboard { Watch }
+import ./session_kind { SessionKind }
 
-// Long output is written in batches, with a look at the keys before each. Less than a batch is over
-// too soon to stop, so what was typed after its command is left alone.
 const batch_bytes = 4096
 const batch_time = 20ms
+
+const stopped_notice = "\n# stopped by Ctrl-C, so that's incomplete\n"
 
 pub type Stopped {}
 
@@ -24,20 +25,20 @@ pub port Replies {
   collect() -> Text
 }
 
-// A script's replies go straight to standard output, and a closed pipe ends it as usual.
-pub data Direct {}
+// A script's replies go straight to standard output, and a closed pipe ends it as usual. A typed
+// session's wait in `queued` for `send_replies`, which can tell that they were lost.
+pub type Printer { kind: SessionKind, queued: Text = "" }
 
-pub Direct is Replies {
-  fn print(self, line: Str) { Console.print(line) }
-  fn collect(self) -> Text { "" }
-}
+pub fn Printer.new(kind: SessionKind) -> Printer { Printer { kind } }
 
-// A typed session's replies wait for `send_replies`, which can tell that they were lost.
-pub data Queued { text: Text = "" }
+pub Printer is Replies {
+  fn print(edit self, line: Str) {
+    claim if old @kind is not :script { Console.print never called }
 
-pub Queued is Replies {
-  fn print(edit self, line: Str) { @text += "{line}\n" }
-  fn collect(edit self) -> Text { replace(edit @text, "") }
+    if @kind is :script { Console.print(line) } else { @queued += "{line}\n" }
+  }
+
+  fn collect(edit self) -> Text { replace(edit @queued, "") }
 }
 
 // Call this before reading anything more, so that nothing is taken once a reply has been lost.
@@ -51,46 +52,87 @@ pub fn send(stream: Stream, text: Str) {
   }
 }
 
-// Prints the lines that `write` gives it. Returns false if Ctrl-C stopped that, which only a person
-// who's typing can do. It's a key if `reads_keys`, and otherwise a signal, which ends a script as
-// usual.
+// Prints the lines that `write` gives it on standard output. Ctrl-C stops them if someone is
+// typing, and ends a script as usual.
 pub fn print_lines(
-  is_typed: Bool,
-  reads_keys: Bool,
-  stream: Stream,
+  kind: SessionKind,
   write: fn(fn(Str) fails Stopped | Lost) fails Stopped | Lost,
-) -> Bool {
+) {
   {
-    if is_typed {
-      print_until_ctrl_c(reads_keys, stream, write)
-    } else {
-      write(line => Replies.print(line))
+    match kind {
+      :script => write(line => Replies.print(line))
+      :dumb_terminal => print_until_signal(:output, write)
+      :prompt => print_until_key(write)
     }
   } catch Stopped(_) {
-    send(stream, "\n# stopped by Ctrl-C, so that's incomplete\n")
-    return false
+    send(:output, stopped_notice)
   }
-
-  true
 }
 
-fn print_until_ctrl_c(
-  reads_keys: Bool,
+// Prints the heading and the lines, and starts again whenever Ctrl-C cuts them short.
+pub fn print_whole(
+  stream: Stream,
+  heading: Str,
+  write: fn(fn(Str) fails Stopped | Lost) fails Stopped | Lost,
+) {
+  loop {
+    send(stream, "{heading}\n")
+    print_until_signal(stream, write) catch Stopped(_) {
+      send(stream, stopped_notice)
+      continue
+    }
+
+    return
+  }
+}
+
+// For when Ctrl-C is a signal.
+fn print_until_signal(
   stream: Stream,
   write: fn(fn(Str) fails Stopped | Lost) fails Stopped | Lost,
 ) {
   sockets.receive_signals([:int], signals => {
-    var watch = Watch.new(reads_keys), batch = "", started = Clock.monotonic()
+    var batch = Batch.new()
     write(line => {
-      batch += "{line}\n"
-      if batch.size < batch_bytes and Clock.monotonic() - started < batch_time { return }
-      if watch.sees_ctrl_c() { fail Stopped {} }
-      started = Clock.monotonic()
-      send(stream, watch.with_line_ends(replace(edit batch, "")))
-      if signals.next(wait: 0s) is not none { fail Stopped {} }
+      if batch.add(line) { send_and_check(stream, batch.take_text(), signals) }
     })
 
-    send(stream, watch.with_line_ends(batch))
-    if signals.next(wait: 0s) is not none { fail Stopped {} }
+    send_and_check(stream, batch.take_text(), signals)
   })
+}
+
+// For when Ctrl-C is a key. A SIGINT from another program stops the lines too.
+fn print_until_key(write: fn(fn(Str) fails Stopped | Lost) fails Stopped | Lost) {
+  sockets.receive_signals([:int], signals => {
+    var watch = Watch.new(), batch = Batch.new()
+    write(line => {
+      if not batch.add(line) { return }
+      if watch.sees_ctrl_c() { fail Stopped {} }
+      send_and_check(:output, watch.with_line_ends(batch.take_text()), signals)
+    })
+
+    send_and_check(:output, watch.with_line_ends(batch.take_text()), signals)
+  })
+}
+
+fn send_and_check(stream: Stream, text: Str, signals: SignalQueue) {
+  send(stream, text)
+  if signals.next(wait: 0s) is not none { fail Stopped {} }
+}
+
+// Long output is written in batches, with a look for Ctrl-C at each. Less than a batch is over too
+// soon to stop, so what was typed after its command is left alone.
+type Batch { text: Text = "", started: MonotonicTime }
+
+fn Batch.new() -> Batch { Batch { started: Clock.monotonic() } }
+
+// Returns true if it's time to write the batch.
+fn Batch.add(edit self, line: Str) -> Bool {
+  @text += "{line}\n"
+  @text.size >= batch_bytes or Clock.monotonic() - @started >= batch_time
+}
+
+fn Batch.take_text(edit self) -> Text {
+  @started = Clock.monotonic()
+  replace(edit @text, "")
 }

@@ -40,7 +40,7 @@ fn run(edit plan: Plan, edit input: Input, parsed: Command, line: [u8]) -> Next 
   }
 
   // No command in a script catches or ignores a signal, so Ctrl-C is left to end the program.
-  claim if not (old input).is_typed {
+  claim if (old input).kind is :script {
     Signals.catch never called and Signals.open_queue never called
   }
 
@@ -59,8 +59,8 @@ fn run(edit plan: Plan, edit input: Input, parsed: Command, line: [u8]) -> Next 
     :tick_buses(source) => tick_buses(edit plan, input, source, line)
     :undo => Replies.print("undid {command.words_of(plan.undo())}")
     :gains([]) => Replies.print("no outputs yet; add a main or an aux")
-    :gains(outputs) => print_lines(input, print => report.gains(plan.desk, outputs, print))
-    :show => print_lines(input, print => report.plan(plan.desk, print))
+    :gains(outputs) => print_report(input, print => report.gains(plan.desk, outputs, print))
+    :show => print_report(input, print => report.plan(plan.desk, print))
     :help => Replies.print(help())
     :quit => return :quit
   }
@@ -68,10 +68,10 @@ fn run(edit plan: Plan, edit input: Input, parsed: Command, line: [u8]) -> Next 
   :go_on
 }
 
-fn print_lines(input: Input, write: fn(fn(Str) fails Stopped | Lost) fails Stopped | Lost) {
+fn print_report(input: Input, write: fn(fn(Str) fails Stopped | Lost) fails Stopped | Lost) {
   // A Ctrl-C that was pressed during the replies to earlier lines doesn't stop this one.
   if input.is_mid_paste { keyboard.set_aside_keys() }
-  _ = output.print_lines(input.is_typed, input.has_prompt, :output, write)
+  output.print_lines(input.kind, write)
 }
 
 // True if the command has made its own change to the desk and no other, and `undo` knows of it.
@@ -145,7 +145,7 @@ fn describe_unrouted(desk: Desk, source: StripId, buses: [StripId]) -> List<Text
 
 // The list starts as the source's row of the routing matrix, so unticking a bus removes its route.
 fn tick_buses(edit plan: Plan, input: Input, source: StripId, line: [u8]) {
-  if not input.has_prompt {
+  if input.kind is not :prompt {
     fail Refused { message: "name the buses, since ticking them needs a terminal" }
   }
 
