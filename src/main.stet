@@ -2,15 +2,13 @@
 import cli
 import io
 import screen_io { ScreenIo }
-import sockets
 import terminal
 import ./command { Refused }
 import ./input { Input }
-import ./keyboard
-import ./output { Lost, Printer, Replies, Stream }
+import ./leaving
+import ./output { Printer, Replies }
 import ./plan { Plan }
 import ./plan_file { BadLine, PlanFile }
-import ./report
 import ./session
 import ./session_kind
 
@@ -53,53 +51,6 @@ fn run_commands(edit plan: Plan, edit input: Input) -> u8 {
   exit_code
 }
 
-// If the plan isn't in a file, a stray Ctrl-C or Ctrl-D would otherwise lose an evening's work.
-fn run_typed_commands(edit plan: Plan, edit input: Input) -> u8 {
-  sockets.ignore_signals([:int], () => {
-    run_and_print_plan(edit plan, edit input) catch Lost(lost) {
-      rescue(plan, "mixbus: can't write to {lost.reason}\n")
-      2
-    }
-  })
-}
-
-fn run_and_print_plan(edit plan: Plan, edit input: Input) -> u8 {
-  if input.kind is :prompt { keyboard.keep_keys() }
-  exit_code = run_commands(edit plan, edit input) catch e {
-    if e is not Lost(_) { print_last_plan(plan, :output) }
-    fail e
-  }
-
-  // With no more prompts, what's typed from here on is left for the shell.
-  if input.kind is :prompt { keyboard.allow_signals() }
-  print_last_plan(plan, :output)
-  exit_code
-}
-
-// Standard error may have gone the way of standard output, as in `mixbus 2>&1 | tee log`, so the
-// terminal gets the plan in any case.
-fn rescue(plan: Plan, message: Str) {
-  if not Terminal.is_terminal(:error) {
-    terminal.take_over_output(() => {
-      output.send(:output, message)
-      print_last_plan(plan, :output)
-    }) catch _ {}
-  }
-
-  {
-    output.send(:error, message)
-    print_last_plan(plan, :error)
-  } catch Lost(_) {}  // There's nowhere left to say so.
-}
-
-// Prints the plan if this is the only copy.
-fn print_last_plan(plan: Plan, stream: Stream) {
-  desk = plan.desk
-  if desk.ids().is_empty() or (plan.file is some(file) and file.holds(desk)) { return }
-  heading = "# To carry on another time, paste these lines at the prompt."
-  output.print_whole(stream, heading, print => report.plan(desk, print))
-}
-
 fn run(path: Path?) -> u8 {
   // `Console` can't say that a line was lost, so only a script's replies go through it.
   claim never uses Console except [Printer.print, output.send, terminal.prompt, ScreenIo]
@@ -117,7 +68,11 @@ fn run(path: Path?) -> u8 {
   with Replies = Printer.new(kind) {
     match kind {
       :script => run_commands(edit plan, edit input)
-      :dumb_terminal | :prompt => run_typed_commands(edit plan, edit input)
+      :dumb_terminal | :prompt => leaving.with_plan_printed(
+        edit plan,
+        kind,
+        (edit current) => run_commands(edit current, edit input),
+      )
     }
   }
 }

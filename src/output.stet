@@ -2,6 +2,7 @@
 // end the program at once, since it may have the only copy of the plan.
 import io
 import sockets { SignalQueue }
+import terminal
 import ./keyboard { Watch }
 import ./session_kind { SessionKind }
 
@@ -15,8 +16,9 @@ pub type Stopped {}
 // Says why some output couldn't be written.
 pub data Lost { reason: Text }
 
-// Where a plan can be printed.
-pub type Stream = output | error
+// Where a plan can be printed. `terminal` reaches the screen even if both of the others are
+// redirected.
+pub type Stream = output | error | terminal
 
 pub port Replies {
   print(line: Str)
@@ -49,6 +51,9 @@ pub fn send(stream: Stream, text: Str) {
   match stream {
     :output => io.write_stdout(text) catch e { fail Lost { reason: e.unquoted() } }
     :error => if Stderr.write(text) is :failed(_) { fail Lost { reason: "standard error" } }
+    :terminal => terminal.take_over_output(() => io.write_stdout(text)) catch _ {
+      fail Lost { reason: "the terminal" }
+    }
   }
 }
 
