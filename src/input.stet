@@ -1,4 +1,8 @@
 // Where commands and answers come from: a prompt on a terminal, or else plain lines.
+//
+// Each of the three prompts here provides `ScreenIo` twice: first the real screen, and then a
+// Keyboard that wraps it. A helper can't do that for them, since a closure's calls don't see a
+// `with` in the function that it's passed to.
 import screen_io { Interrupted, ScreenIo }
 import terminal
 import extra/prompt
@@ -12,13 +16,13 @@ import ./lines { LineReader }
 import ./output { Replies }
 import ./session_kind { SessionKind }
 
-// `unread` holds the later lines of a paste, or a line that was read as an answer but wasn't one.
-// `is_mid_paste` says that the last line to be returned was such a line of a paste.
+// `pending_lines` holds the later lines of a paste, or a line that was read as an answer but wasn't
+// one. `is_mid_paste` says that the last line to be returned was such a line of a paste.
 pub unique type Input {
   pub readonly kind: SessionKind,
   editor: prompt.Input,
   reader: LineReader,
-  unread: Deque<List<u8>> = Deque(),
+  pending_lines: Deque<List<u8>> = Deque(),
   pub readonly is_mid_paste: Bool = false,
   pub readonly line_number: Int = 0,
 }
@@ -30,10 +34,10 @@ pub fn Input.new(kind: SessionKind) -> Input {
 // Returns none when the input has ended. The desk's names are offered as completions.
 pub fn Input.next_line(edit self, desk: Desk) -> List<u8>? {
   output.send_replies()
-  @is_mid_paste = @kind is :prompt and not @unread.is_empty()
-  while @unread.is_empty() {
+  @is_mid_paste = @kind is :prompt and not @pending_lines.is_empty()
+  while @pending_lines.is_empty() {
     if @kind is not :prompt {
-      @unread.push_back(try @reader.read_line())
+      @pending_lines.push_back(try @reader.read_line())
       continue
     }
 
@@ -42,14 +46,14 @@ pub fn Input.next_line(edit self, desk: Desk) -> List<u8>? {
     })
 
     match typed {
-      :text(text) => for line in text.lines() { @unread.push_back(keys.as_typed(line)) }
+      :text(text) => for line in text.lines() { @pending_lines.push_back(keys.as_typed(line)) }
       :interrupted => {}
       :eof => return none
     }
   }
 
   @line_number += 1
-  @unread.pop_front()
+  @pending_lines.pop_front()
 }
 
 // Shows a list with some choices ticked already, and returns the positions of those that end up
@@ -85,7 +89,7 @@ fn Input.confirm_by_next_line(edit self, question: Str) -> Bool {
       return answer
     }
 
-    @unread.push_back(line)
+    @pending_lines.push_back(line)
   }
 
   fail Refused { message: "not done, since the next line isn't yes or no" }

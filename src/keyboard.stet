@@ -21,26 +21,38 @@ const paste_gap = 5ms
 // How long Ctrl-C may go unseen while output goes to a pipe.
 const peek_period = 100ms
 
-// This is the terminal's usual mode, but with no echo and no signals.
-pub fn keep_keys() { set_mode(:no_echo) }
-
-pub fn allow_signals() { set_mode(:normal) }
+// Which mode the terminal is in, and when.
+// - `shell` holds before the first prompt and after the last. Ctrl-C is a signal.
+// - `between_prompts` holds while a command runs. Nothing is echoed, Ctrl-C is a key, and keys wait
+//   in the terminal.
+// - `reading` holds while keys are read with no prompt open, by a Watch or `queue_waiting_keys`.
+// - `suspended` stops the program, and gives the shell its mode until `fg`.
+// While a prompt or a question is open, `terminal.prompt` has a raw mode of its own. It puts
+// `between_prompts` back when it closes.
+pub table Mode    | input_mode: InputMode {
+  shell           | :normal
+  between_prompts | :no_echo
+  reading         | :raw
+  suspended       | :stopped
+}
 
 // This only fails if the terminal has gone, which the next read reports.
-fn set_mode(mode: InputMode) { _ = Terminal.set_input_mode(mode) }
+pub fn set_mode(mode: Mode) { _ = Terminal.set_input_mode(mode.input_mode) }
 
-shared port Unread = Keys { add, is_empty, next }
+// The keys that have been read from the terminal, and that no prompt has had yet.
+shared port KeyQueue = Keys { add, is_empty, next }
 
-default Unread = Keys.new()
+default KeyQueue = Keys.new()
 
-// Goes between the terminal and a prompt, so that every key reaches it through `Unread`.
+// Wraps the provider that `terminal.prompt` gives, so that every key reaches the prompt through
+// `KeyQueue`, in the order that it was typed.
 pub data Keyboard {}
 
 pub Keyboard is ScreenIo {
   forward size, palette, is_full_screen, hold, release, draw, write, wait_for_resize
 
   fn read(self, max_bytes: Size) -> ScreenIo.read {
-    while Unread.is_empty() {
+    while KeyQueue.is_empty() {
       read = ScreenIo.read(max_bytes)
       :bytes(first) = read else return read
       var bytes = copy first
@@ -48,106 +60,131 @@ pub Keyboard is ScreenIo {
         bytes += next
       }
 
-      Unread.add(bytes)
+      KeyQueue.add(bytes)
     }
 
-    :bytes(Unread.next(max_bytes))
+    :bytes(KeyQueue.next(max_bytes))
   }
 
-  // After `fg`, the terminal has its usual mode for a moment.
+  // After `fg`, the terminal has the shell's mode for a moment.
   fn suspend(self) -> ScreenIo.suspend { sockets.ignore_signals([:int], () => ScreenIo.suspend()) }
 }
 
-// Looks for Ctrl-C during long output, and keeps the other keys for the prompt.
-pub unique type Watch {
-  has_looked: Bool = false,
-  is_half_typed: Bool = false,
-  is_raw: Bool = false,
-  peeked_at: MonotonicTime? = none,
-} cleanup keep_keys()
+// Only in `reading` mode does the terminal give up keys before their line has ended. But the lines
+// that a reader such as `tee` prints in that mode don't start at the left. So with a pipe, a Watch
+// only enters it now and then, and stays once there are keys, which a later Backspace has to reach.
+type WatchState =
+  | not_started
+  | peeking(last_peek: MonotonicTime)  // the mode is `between_prompts`
+  | reading                            // the mode is `reading`, until the Watch is dropped
+
+// Looks for Ctrl-C during long output, and queues the other keys for the prompt. `is_half_typed`
+// says that the last of those were typed by hand, and not pasted.
+pub unique type Watch { state: WatchState = :not_started, is_half_typed: Bool = false }
+  cleanup stop_watching()
 
 pub fn Watch.new() -> Watch { Watch {} }
 
+fn stop_watching() { set_mode(:between_prompts) }
+
 pub fn Watch.sees_ctrl_c(edit self) -> Bool {
-  typed = if @is_raw { read_keys() } else { @peek() }
+  came_with_command = @state is :not_started
+  typed = match @state {
+    :reading => read_and_obey_keys()
+    :peeking(last_peek) if Clock.monotonic() - last_peek < peek_period => return false
+    :not_started | :peeking(_) => @peek()
+  }
+
   (before, after) = typed.cut(ctrl_c)
-  @keep(before)
+  @queue_keys(before, is_pasted: came_with_command or before.find_in(line_ends) is not none)
   rest = after else return false
 
   // Ctrl-C also discards a line that was being typed, but not the last line of a paste.
-  if @is_half_typed { Unread.add([ctrl_c]) }
-  Unread.add(rest)
+  if @is_half_typed { KeyQueue.add([ctrl_c]) }
+  KeyQueue.add(rest)
   true
 }
 
-// Only a raw terminal gives up keys before their line has ended. But the lines that a reader such
-// as `tee` prints on one don't start at the left. So with a pipe it's made raw seldom, once the
-// reader has caught up, and only stays so if there are keys, which a later Backspace has to reach.
+// Enters `reading` mode, and returns the keys that were waiting.
 fn Watch.peek(edit self) -> List<u8> {
   is_piped = not Terminal.is_terminal(:output)
-  if is_piped {
-    if @peeked_at is some(at) and Clock.monotonic() - at < peek_period { return [] }
-    _ = tasks.sleep(1ms)
-    @peeked_at = Clock.monotonic()
+  if is_piped { _ = tasks.sleep(1ms) }  // This lets the pipe's reader catch up.
+  now = Clock.monotonic()
+  set_mode(:reading)
+  typed = read_and_obey_keys()
+  if is_piped and typed.is_empty() {
+    set_mode(:between_prompts)
+    @state = :peeking(now)
+  } else {
+    @state = :reading
   }
 
-  set_mode(:raw)
-  typed = read_keys()
-  @is_raw = not is_piped or not typed.is_empty()
-  if not @is_raw { keep_keys() }
   typed
 }
 
-// Keys that came with the command, or with the end of a line, are taken for a paste. A Ctrl-D that
-// didn't was meant for the output, and mustn't end the session later.
-fn Watch.keep(edit self, typed: [u8]) {
-  is_pasted = not @has_looked or typed.find_in(line_ends) is not none
-  kept = typed.filter(key => is_pasted or key != ctrl_d)
-  if not kept.is_empty() { @is_half_typed = not is_pasted }
-  @has_looked = true
-  Unread.add(kept)
+// A Ctrl-D that wasn't pasted was meant for the output, and mustn't end the session later.
+fn Watch.queue_keys(edit self, typed: [u8], is_pasted: Bool) {
+  wanted = typed.filter(key => is_pasted or key != ctrl_d)
+  if not wanted.is_empty() { @is_half_typed = not is_pasted }
+  KeyQueue.add(wanted)
 }
 
 // Returns the lines as they have to be written to standard output.
 pub fn Watch.with_line_ends(self, lines: Str) -> Text {
-  if @is_raw and Terminal.is_terminal(:output) { lines.replace("\n", "\r\n") } else { lines }
+  if @state is :reading and Terminal.is_terminal(:output) {
+    lines.replace("\n", "\r\n")
+  } else {
+    lines
+  }
 }
 
-// Keeps what has been typed so far for the prompt, so that no Watch sees it.
-pub fn set_aside_keys() {
-  set_mode(:raw)
-  Unread.add(read_keys())
-  keep_keys()
+// Queues what has been typed so far for the prompt, so that no Watch sees it.
+pub fn queue_waiting_keys() {
+  set_mode(:reading)
+  KeyQueue.add(read_and_obey_keys())
+  set_mode(:between_prompts)
 }
 
-// Returns the keys that are waiting, except for those that the terminal would have acted on in its
-// usual mode.
-fn read_keys() -> List<u8> {
+// In `reading` mode the terminal no longer pauses, suspends or quits, so this does that in its
+// place. It returns the other keys that are waiting, once any pause is over.
+fn read_and_obey_keys() -> List<u8> {
   var typed = List<u8>(), is_paused = false, wait = 0s
   while read_within(wait, 4096) is some(piece) {
     for key in piece {
-      match key {
-        keyboard.ctrl_s => is_paused = true
-        keyboard.ctrl_q => is_paused = false
-        keyboard.ctrl_z => {
-          set_mode(:stopped)
-          set_mode(:raw)
-        }
-        keyboard.ctrl_backslash => {
-          Signals.exit_with_signal(:quit)
-          tasks.quit(unix.SignalKind.quit.exit_code())
-        }
-        else => {
-          typed.push(key)
-          if key == ctrl_c { is_paused = false }
-        }
-      }
+      if not obey(key, edit is_paused) { typed.push(key) }
     }
 
     wait = if is_paused { forever } else { paste_gap }
   }
 
   typed
+}
+
+// Does what the terminal would with this key. Returns false if it's still to be passed on.
+fn obey(key: u8, edit is_paused: Bool) -> Bool {
+  match key {
+    keyboard.ctrl_s => is_paused = true
+    keyboard.ctrl_q => is_paused = false
+    keyboard.ctrl_z => suspend_until_fg()
+    keyboard.ctrl_backslash => exit_with_sigquit()
+    keyboard.ctrl_c => {
+      is_paused = false
+      return false
+    }
+    else => return false
+  }
+
+  true
+}
+
+fn suspend_until_fg() {
+  set_mode(:suspended)
+  set_mode(:reading)
+}
+
+fn exit_with_sigquit() {
+  Signals.exit_with_signal(:quit)
+  tasks.quit(unix.SignalKind.quit.exit_code())
 }
 
 fn read_within(wait: Duration, max_bytes: Size) -> List<u8>? {

@@ -13,7 +13,7 @@ pub fn Keys.new() -> Keys { Keys {} }
 pub fn Keys.add(edit self, bytes: [u8]) {
   @partial.extend(bytes)
   whole = @partial.trim_partial_char().size
-  chars = system.decode_file_name(@partial[..whole]).char_list()
+  chars = with_stand_ins(@partial[..whole]).char_list()
   for at, c in chars {
     is_in_text = not @is_editing and (at + 1 < chars.size or whole < @partial.size)
     for byte in for_editor(c, is_in_text).bytes { @ready.push_back(byte) }
@@ -33,7 +33,7 @@ fn for_editor(c: Char, is_in_text: Bool) -> Text {
     '\u{b}' | '\u{c}' if is_in_text => "\u{2028}"
 
     // The control characters beyond ASCII are valid, but the editor drops them too.
-    '\u{80}'..='\u{9f}' => "{c}".bytes.map(byte => system.decode_file_name([byte])).join("")
+    '\u{80}'..='\u{9f}' => "{c}".bytes.map(byte => with_stand_ins([byte])).join("")
     else => "{c}"
   }
 }
@@ -49,5 +49,10 @@ pub fn Keys.next(edit self, max_bytes: Size) -> List<u8> {
   bytes
 }
 
-// Returns the bytes that were typed, for a line from the editor.
+// Returns the bytes as text, with a private character standing in for each that isn't UTF-8. No
+// file is involved: file names have the same need, and std's mapping for them can be reversed
+// exactly.
+fn with_stand_ins(bytes: [u8]) -> Text { system.decode_file_name(bytes) }
+
+// Returns the bytes that were typed, for a line from the editor. It reverses `with_stand_ins`.
 pub fn as_typed(line: Str) -> List<u8> { system.raw_name_bytes(line) }

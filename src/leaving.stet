@@ -18,14 +18,14 @@ pub fn with_plan_printed<E>(
 ) -> u8 {
   sockets.ignore_signals([:int], () => {
     {
-      if kind is :prompt { keyboard.keep_keys() }
+      if kind is :prompt { keyboard.set_mode(:between_prompts) }
       exit_code = run_commands(edit plan) catch e {
         if e is not Lost(_) { print_plan(plan, :output) }
         fail e
       }
 
       // With no more prompts, what's typed from here on is left for the shell.
-      if kind is :prompt { keyboard.allow_signals() }
+      if kind is :prompt { keyboard.set_mode(:shell) }
       print_plan(plan, :output)
       exit_code
     } catch Lost(lost) {

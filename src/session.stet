@@ -70,7 +70,7 @@ fn run(edit plan: Plan, edit input: Input, parsed: Command, line: [u8]) -> Next 
 
 fn print_report(input: Input, write: fn(fn(Str) fails Stopped | Lost) fails Stopped | Lost) {
   // A Ctrl-C that was pressed during the replies to earlier lines doesn't stop this one.
-  if input.is_mid_paste { keyboard.set_aside_keys() }
+  if input.is_mid_paste { keyboard.queue_waiting_keys() }
   output.print_lines(input.kind, write)
 }
 
