@@ -5,6 +5,7 @@ import ./change { Change }
 import ./comment
 import ./desk { Desk, Kind, StripId }
 import ./level { Level }
+import ./lines
 import ./routing { Tap }
 
 pub table Verb | operands: Str                  | summary: Str {
@@ -39,7 +40,7 @@ pub data Refused { message: Text }
 // Returns none for a blank line or a comment.
 pub fn parse(desk: Desk, line: [u8]) -> Command? {
   text = comment.strip(line).utf8() else fail Refused { message: "the line isn't UTF-8" }
-  if unicode.trim(text).chars.any(c => is_line_break(c)) {
+  if unicode.trim(text).chars.any(c => lines.is_other_break(c)) {
     fail Refused { message: "a command can't have a line break inside it" }
   }
 
@@ -59,9 +60,6 @@ pub fn parse(desk: Desk, line: [u8]) -> Command? {
     else => :change(parse_change(desk, verb, words[1..]))
   }
 }
-
-// These don't end a line, but may be drawn as if they did, so that two commands would pass for one.
-fn is_line_break(c: Char) -> Bool { c is '\u{b}' | '\u{c}' | '\u{85}' | '\u{2028}' | '\u{2029}' }
 
 // Returns a command's words as they were typed, with single spaces and no comment.
 pub fn words_of(line: [u8]) -> Text { unicode.words(comment.strip(line).utf8_lossy()).join(" ") }

@@ -46,7 +46,9 @@ pub fn Input.next_line(edit self, desk: Desk) -> List<u8>? {
     })
 
     match typed {
-      :text(text) => for line in text.lines() { @pending_lines.push_back(keys.as_typed(line)) }
+      :text(text) => for line in lines.split(text) {
+        @pending_lines.push_back(keys.as_typed(line.text))
+      }
       :interrupted => {}
       :eof => return none
     }

@@ -6,7 +6,7 @@ import sockets
 import tasks
 import unix { InputMode }
 import ./keys { Keys }
-import ./lines { line_ends }
+import ./lines
 
 const ctrl_c: u8 = 0x03
 const ctrl_d: u8 = 0x04
@@ -96,7 +96,7 @@ pub fn Watch.sees_ctrl_c(edit self) -> Bool {
   }
 
   (before, after) = typed.cut(ctrl_c)
-  @queue_keys(before, is_pasted: came_with_command or before.find_in(line_ends) is not none)
+  @queue_keys(before, is_pasted: came_with_command or lines.has_ending(before))
   rest = after else return false
 
   // Ctrl-C also discards a line that was being typed, but not the last line of a paste.
@@ -129,12 +129,12 @@ fn Watch.queue_keys(edit self, typed: [u8], is_pasted: Bool) {
   KeyQueue.add(wanted)
 }
 
-// Returns the lines as they have to be written to standard output.
-pub fn Watch.with_line_ends(self, lines: Str) -> Text {
+// Returns the text as it has to be written to standard output.
+pub fn Watch.with_line_ends(self, text: Str) -> Text {
   if @state is :reading and Terminal.is_terminal(:output) {
-    lines.replace("\n", "\r\n")
+    text.replace("\n", "\r\n")
   } else {
-    lines
+    text
   }
 }
 

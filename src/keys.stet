@@ -2,6 +2,7 @@
 // only holds text, so a byte that it would drop or alter is given to it as a character that stands
 // for it.
 import system
+import ./lines
 
 // `partial` is the start of a character whose other bytes haven't come. `is_editing` is true once
 // the line has had a key that isn't text.
@@ -17,10 +18,10 @@ pub fn Keys.add(edit self, bytes: [u8]) {
   for at, c in chars {
     is_in_text = not @is_editing and (at + 1 < chars.size or whole < @partial.size)
     for byte in for_editor(c, is_in_text).bytes { @ready.push_back(byte) }
-    match c {
-      '\r' | '\n' | '\u{3}' => @is_editing = false
-      '\t' | '\u{b}' | '\u{c}' => {}
-      else => if c < ' ' { @is_editing = true }
+    if lines.is_ending(c) or c == '\u{3}' {
+      @is_editing = false
+    } else if c < ' ' and c != '\t' and not lines.is_break_and_key(c) {
+      @is_editing = true
     }
   }
 
@@ -28,18 +29,20 @@ pub fn Keys.add(edit self, bytes: [u8]) {
 }
 
 fn for_editor(c: Char, is_in_text: Bool) -> Text {
-  match c {
-    // These are also Ctrl-K and Ctrl-L. The line separator means the same in a line, and is no key.
-    '\u{b}' | '\u{c}' if is_in_text => "\u{2028}"
+  if is_in_text and lines.is_break_and_key(c) { return "{lines.keyless_break}" }
 
-    // The control characters beyond ASCII are valid, but the editor drops them too.
-    '\u{80}'..='\u{9f}' => "{c}".bytes.map(byte => with_stand_ins([byte])).join("")
-    else => "{c}"
+  // The control characters beyond ASCII are valid, but the editor drops them too.
+  if c is '\u{80}'..='\u{9f}' {
+    return "{c}".bytes.map(byte => with_stand_ins([byte])).join("")
   }
+
+  "{c}"
 }
 
 // Returns true if the last byte is a line break or a key, depending on whether more came with it.
-pub fn may_end_in_break(bytes: [u8]) -> Bool { bytes.last() is some(0x0b | 0x0c) }
+pub fn may_end_in_break(bytes: [u8]) -> Bool {
+  bytes.last() is some(byte) and lines.is_break_and_key(Char(byte))
+}
 
 pub fn Keys.is_empty(self) -> Bool { @ready.is_empty() }
 
@@ -55,4 +58,6 @@ pub fn Keys.next(edit self, max_bytes: Size) -> List<u8> {
 fn with_stand_ins(bytes: [u8]) -> Text { system.decode_file_name(bytes) }
 
 // Returns the bytes that were typed, for a line from the editor. It reverses `with_stand_ins`.
-pub fn as_typed(line: Str) -> List<u8> { system.raw_name_bytes(line) }
+pub fn as_typed(line: [u8]) -> List<u8> {
+  system.raw_name_bytes(line.utf8() else panic("the editor holds only text"))
+}

@@ -1,38 +1,85 @@
-// A line of a script or a plan ends at LF, at CR LF or at CR alone.
+// What makes a line, in a script, a plan or a paste: where it ends, the byte-order mark that may
+// come before the first one, and the other line breaks, which don't end it.
 import io
 
-pub const line_ends = ascii_set("\r\n")
-
-// Returns the bytes with an LF in place of each CR that's alone.
-pub fn without_lone_cr(bytes: [u8]) -> List<u8> {
-  List.filled_by(bytes.size, at => {
-    if bytes[at] == '\r' and bytes.get(at + 1) != '\n' { '\n' } else { bytes[at] }
-  })
+pub table Ending | size: Size {
+  lf             | 1
+  cr_lf          | 2
+  cr             | 1
+  end_of_bytes   | 0
 }
 
-// Reads standard input. A line that ends in CR is returned without waiting to see if an LF follows.
+// `text` is without its ending.
+pub data Line { text: [u8], ending: Ending }
+
+const ending_bytes = ascii_set("\r\n")
+
+fn first_line(bytes: [u8]) -> Line {
+  end = bytes.find_in(ending_bytes) else return Line { text: bytes, ending: :end_of_bytes }
+  Line {
+    text: bytes[..end],
+    ending: if bytes[end] == '\n' {
+      :lf
+    } else if bytes.get(end + 1) == '\n' {
+      :cr_lf
+    } else {
+      :cr
+    },
+  }
+}
+
+fn without_byte_order_mark(bytes: [u8]) -> [u8] { bytes.strip_prefix("\u{feff}") else bytes }
+
+pub fn is_ending(c: Char) -> Bool { u8.of(Int(c)) is some(byte) and ending_bytes.has(byte) }
+
+pub fn has_ending(bytes: [u8]) -> Bool { first_line(bytes).ending is not :end_of_bytes }
+
+// These don't end a line, but may be drawn as if they did, so that two commands would pass for one.
+pub fn is_other_break(c: Char) -> Bool {
+  is_break_and_key(c) or c == keyless_break or c is '\u{85}' | '\u{2029}'
+}
+
+// A vertical tab and a form feed are also Ctrl-K and Ctrl-L, so the prompt has to tell which is
+// meant.
+pub fn is_break_and_key(c: Char) -> Bool { c is '\u{b}' | '\u{c}' }
+
+// The line separator means the same in a line as those two, and is no key.
+pub const keyless_break: Char = '\u{2028}'
+
+// Splits the whole of a plan or a paste.
+pub fn split(bytes: [u8]) -> List<Line> {
+  text = without_byte_order_mark(bytes)
+  var found = List<Line>(), at = 0
+  while at < text.size {
+    line = first_line(text[at..])
+    at += line.text.size + line.ending.size
+    found.push(line)
+  }
+
+  found
+}
+
+// Splits standard input as it arrives. A line that ends in CR is returned without waiting to see if
+// an LF follows.
 pub unique type LineReader { reader: io.Reader, is_first: Bool = true, is_after_cr: Bool = false }
 
 pub fn LineReader.new() -> LineReader { LineReader { reader: io.stdin() } }
 
-// Returns the line without its ending, or a byte-order mark at the start of the input.
+// Returns the line's text, or none when the input has ended.
 pub fn LineReader.read_line(edit self) -> List<u8>? {
   if @is_after_cr and @reader.fill(1) > 0 and @reader.buffered()[0] == '\n' { @reader.skip(1) }
   @is_after_cr = false
   if @reader.fill(1) == 0 { return none }
 
-  var line = List<u8>()
-  while @reader.fill(1) > 0 {
-    end = @reader.buffered().find_in(line_ends) else @reader.buffered().size
-    line.extend(@reader.buffered()[..end])
-    @reader.skip(end)
-    if @reader.buffered().first() is some(ending) {
-      @is_after_cr = ending == '\r'
-      @reader.skip(1)
-      break
-    }
+  var text = List<u8>(), ending = Ending.end_of_bytes
+  while ending is :end_of_bytes and @reader.fill(1) > 0 {
+    piece = first_line(@reader.buffered())
+    text.extend(piece.text)
+    ending = piece.ending
+    @reader.skip(piece.text.size + ending.size)
   }
 
-  if replace(edit @is_first, false) and line.strip_prefix("\u{feff}") is some(rest) { return rest }
-  line
+  @is_after_cr = ending is :cr
+  if replace(edit @is_first, false) { return without_byte_order_mark(text) }
+  text
 }

@@ -1623,6 +1623,15 @@ test "a plan whose lines end in CR opens, and its notes are saved ending in LF" 
   })
 }
 
+test "a note that ends in CR LF is saved that way" with scenarios {
+  with_tool(() => {
+    write_file("gig.mix", "# Town Hall\r\nadd track Vox # lead\r\n")
+    expect run_command("gig.mix", input: "mute Vox").exit_code == 0
+    expect read_file("gig.mix")
+      == "# Town Hall\r\n# add track Vox # lead\r\nadd track Vox\nmute Vox\n"
+  })
+}
+
 const broken_line = "a command can't have a line break inside it"
 
 test "any other line break between a command's words is refused" with scenarios {

@@ -5,7 +5,7 @@ import ./change { Change }
 import ./command { Refused }
 import ./comment
 import ./desk { Desk }
-import ./lines { without_lone_cr }
+import ./lines
 import ./report
 
 // `notes` are the lines that had a comment when the file was opened. `seen` is what it held when
@@ -124,14 +124,14 @@ fn plan_lines(desk: Desk) -> List<u8> {
 // Returns the desk, and the notes as they'll be saved.
 fn read_plan(contents: [u8]) -> (Desk, List<u8>) {
   var desk = Desk.new(), notes = List<u8>()
-  text = without_lone_cr(contents.strip_prefix("\u{feff}") else contents)
-  for at, line in text.split('\n') {
-    has_command = apply_line(edit desk, line) catch Refused(refused) {
+  for at, line in lines.split(contents) {
+    has_command = apply_line(edit desk, line.text) catch Refused(refused) {
       fail BadLine { number: at + 1, reason: refused.message }
     }
 
-    if comment.find(line) is not none {
-      notes += concat([if has_command { "# " } else { "" }, line, "\n"])
+    if comment.find(line.text) is not none {
+      ending = if line.ending is :cr_lf { "\r\n" } else { "\n" }
+      notes += concat([if has_command { "# " } else { "" }, line.text, ending])
     }
   }
 
