@@ -74,31 +74,31 @@ pub spec fn Change.is_made(self, was: Desk, now: Desk) -> Bool {
   }
 }
 
-// Copies all that this change could replace.
+// Returns all that this change could replace, for `undo` to put back.
 pub fn Change.excerpt(self, desk: Desk) -> Excerpt {
   claim every now: Desk {
     if @is_made(desk, now) { result.leads_back(now, desk) }
   }
 
   match self {
-    :add(_, names) => Excerpt { strips: desk.copy_next_places(names.size) }
-    :set_fader(id, _) | :set_muted(id, _) => Excerpt { strips: [desk.copy_strip(id)] }
+    :add(_, names) => Excerpt { strips: desk.excerpt_next_places(names.size) }
+    :set_fader(id, _) | :set_muted(id, _) => Excerpt { strips: [desk.excerpt_strip(id)] }
     :route(source, buses) | :unroute(source, buses) => Excerpt {
-      routes: buses.map(bus => desk.copy_route(source, bus)),
+      routes: buses.map(bus => desk.excerpt_route(source, bus)),
     }
     :route_only(source, buses) => Excerpt {
-      routes: (buses + desk.routes.rights_of(source)).map(bus => desk.copy_route(source, bus)),
+      routes: (buses + desk.routes.rights_of(source)).map(bus => desk.excerpt_route(source, bus)),
     }
-    :send(source, bus, _, _) => Excerpt { routes: [desk.copy_route(source, bus)] }
+    :send(source, bus, _, _) => Excerpt { routes: [desk.excerpt_route(source, bus)] }
     :copy_mix(original, target) => Excerpt {
       routes: (desk.routes.lefts_of(original) + desk.routes.lefts_of(target)).map(
-        source => desk.copy_route(source, target)
+        source => desk.excerpt_route(source, target)
       ),
     }
     :delete(id) => Excerpt {
-      strips: [desk.copy_strip(id)],
-      routes: desk.routes.lefts_of(id).map(feeder => desk.copy_route(feeder, id))
-        + desk.routes.rights_of(id).map(bus => desk.copy_route(id, bus)),
+      strips: [desk.excerpt_strip(id)],
+      routes: desk.routes.lefts_of(id).map(feeder => desk.excerpt_route(feeder, id))
+        + desk.routes.rights_of(id).map(bus => desk.excerpt_route(id, bus)),
     }
   }
 }

@@ -22,7 +22,7 @@ test "a strip starts unmuted at 0 dB, and has its own fader and mute" {
   expect desk.strips.at(id(desk, "B")) is Strip { fader: :db(0), is_muted: false, .. }
 }
 
-fn Desk.fed_by(self, source: Str) -> Text { names(self, @buses_of(id(self, source))) }
+fn Desk.destinations(self, source: Str) -> Text { names(self, @buses_of(id(self, source))) }
 
 test "a route that closes a loop is refused, with the way back" {
   var desk = small_desk()
@@ -31,14 +31,14 @@ test "a route that closes a loop is refused, with the way back" {
   chain = ids(desk, "A B C")
   expect connect(edit desk, "C", "Mains A") fails routing.Feedback(found) and found.chain == chain
   expect connect(edit desk, "C", "C") fails routing.Feedback { chain: [_] }
-  expect desk.fed_by("C") == ""
+  expect desk.destinations("C") == ""
 }
 
 test "two ways to one bus aren't a loop" {
   var desk = small_desk()
   connect(edit desk, "A", "C B")
   connect(edit desk, "B", "C")
-  expect desk.fed_by("A") == "B C" and desk.fed_by("B") == "C"
+  expect desk.destinations("A") == "B C" and desk.destinations("B") == "C"
 }
 
 test "a silent route still closes a loop, until it's removed" {
@@ -63,7 +63,7 @@ test "nothing feeds a track, and only a route that's there can be removed" {
   expect connect(edit desk, "A", "B Kick") fails :not_a_bus(_)
   connect(edit desk, "A", "C")
   expect desk.disconnect(id(desk, "A"), ids(desk, "C B")) fails :not_routed(_, _)
-  expect desk.fed_by("A") == "C"
+  expect desk.destinations("A") == "C"
 }
 
 test "every route that's named is removed, and no other" {
@@ -71,7 +71,7 @@ test "every route that's named is removed, and no other" {
   connect(edit desk, "Kick", "A B C Mains")
   connect(edit desk, "A", "B C")
   desk.disconnect(id(desk, "Kick"), ids(desk, "Mains A C"))
-  expect desk.fed_by("Kick") == "B" and desk.fed_by("A") == "B C"
+  expect desk.destinations("Kick") == "B" and desk.destinations("A") == "B C"
 }
 
 test "every bus that's left out loses its route, and a send that's kept isn't changed" {
@@ -80,10 +80,10 @@ test "every bus that's left out loses its route, and a send that's kept isn't ch
   send(edit desk, "Kick", "B", :db(-6), :pre)
   connect(edit desk, "A", "C")
   desk.connect_only(id(desk, "Kick"), ids(desk, "B Mains"))
-  expect desk.fed_by("Kick") == "B Mains" and desk.fed_by("A") == "C"
+  expect desk.destinations("Kick") == "B Mains" and desk.destinations("A") == "C"
   expect desk.routes.get(id(desk, "Kick"), id(desk, "B")) == Route { level: :db(-6), tap: :pre }
   desk.connect_only(id(desk, "Kick"), [])
-  expect desk.fed_by("Kick") == ""
+  expect desk.destinations("Kick") == ""
 }
 
 test "a deletion keeps the order, and a new strip with the old name has no routes" {
@@ -93,7 +93,7 @@ test "a deletion keeps the order, and a new strip with the old name has no route
   desk.remove(id(desk, "A"))
   desk.add(:group, ["A"])
   expect names(desk, desk.ids()) == "Kick B C Mains A"
-  expect desk.fed_by("Kick") == "B C" and desk.fed_by("A") == ""
+  expect desk.destinations("Kick") == "B C" and desk.destinations("A") == ""
 }
 
 fn copy_mix(edit desk: Desk, original: Str, target: Str) {
@@ -113,7 +113,7 @@ test "a copy replaces a bus's mix, even if the other bus was in it" {
   expect desk.feeders("C") == "Kick A" and desk.feeders("B") == "Kick A"
   expect desk.routes.get(id(desk, "Kick"), id(desk, "C")) == Route { level: :off, tap: :pre }
   expect desk.routes.get(id(desk, "A"), id(desk, "C")) == routing.plain
-  expect desk.fed_by("C") == "Mains"
+  expect desk.destinations("C") == "Mains"
 }
 
 test "a copy needs two buses, and a mix to copy" {

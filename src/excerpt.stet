@@ -1,12 +1,12 @@
-// Copies of a small part of a desk, which can be put back later. They go by the strips' numbers,
-// since a strip that's put back gets a new id.
+// Small parts of a desk, which `undo` can put back later. They go by the strips' numbers, since a
+// strip that's put back gets a new id.
 part of desk
 
 // Each of these holds none if there was no such strip or route.
-pub data StripCopy { number: Int, strip: Strip? }
-pub data RouteCopy { from: Int, to: Int, route: Route? }
+pub data StripExcerpt { number: Int, strip: Strip? }
+pub data RouteExcerpt { from: Int, to: Int, route: Route? }
 
-pub data Excerpt { strips: List<StripCopy> = [], routes: List<RouteCopy> = [] }
+pub data Excerpt { strips: List<StripExcerpt> = [], routes: List<RouteExcerpt> = [] }
 
 fn id_at(places: [StripId?], number: Int) -> StripId? { try places.get(number) }
 
@@ -74,41 +74,41 @@ spec fn routes_no_new_strip(now: Desk, was: Desk) -> Bool {
 }
 
 // A strip's name and kind never change.
-spec fn covers_strips(copies: [StripCopy], now: Desk, was: Desk) -> Bool {
+spec fn covers_strips(excerpts: [StripExcerpt], now: Desk, was: Desk) -> Bool {
   every number: Int {
-    (now.strip_at(number) == was.strip_at(number) or any kept in copies { kept.number == number })
+    (now.strip_at(number) == was.strip_at(number) or any kept in excerpts { kept.number == number })
       and if now.strip_at(number) is some(a) and was.strip_at(number) is some(b) {
         a.name == b.name and a.kind == b.kind
       }
   }
 }
 
-spec fn covers_routes(copies: [RouteCopy], now: Desk, was: Desk) -> Bool {
+spec fn covers_routes(excerpts: [RouteExcerpt], now: Desk, was: Desk) -> Bool {
   every from: Int {
     every to: Int {
       now.route_at(from, to) == was.route_at(from, to)
-        or any kept in copies { kept.from == from and kept.to == to }
+        or any kept in excerpts { kept.from == from and kept.to == to }
     }
   }
 }
 
 // Returns the empty places that the next strips to be added will take.
-pub fn Desk.copy_next_places(self, count: Size) -> List<StripCopy> {
+pub fn Desk.excerpt_next_places(self, count: Size) -> List<StripExcerpt> {
   claim every kept in result { kept.strip is none and kept.number >= @places.size }
   claim every number in @places.size..@places.size + count {
     any kept in result { kept.number == number }
   }
 
-  List.filled_by(count, at => StripCopy { number: @places.size + at, strip: none })
+  List.filled_by(count, at => StripExcerpt { number: @places.size + at, strip: none })
 }
 
-pub fn Desk.copy_strip(self, id: StripId) -> StripCopy {
+pub fn Desk.excerpt_strip(self, id: StripId) -> StripExcerpt {
   strip = @strips.at(id)
-  StripCopy { number: strip.number, strip }
+  StripExcerpt { number: strip.number, strip }
 }
 
-pub fn Desk.copy_route(self, from: StripId, to: StripId) -> RouteCopy {
-  RouteCopy {
+pub fn Desk.excerpt_route(self, from: StripId, to: StripId) -> RouteExcerpt {
+  RouteExcerpt {
     from: @strips.at(from).number,
     to: @strips.at(to).number,
     route: @routes.get(from, to),
@@ -139,7 +139,7 @@ pub fn Desk.restore(edit self, excerpt: Excerpt, was: ProofOnly<Desk>) {
   @restore_routes(excerpt.routes, was)
 }
 
-fn Desk.restore_strip(edit self, kept: StripCopy, was: ProofOnly<Desk>) {
+fn Desk.restore_strip(edit self, kept: StripExcerpt, was: ProofOnly<Desk>) {
   proved require was.strip_at(kept.number) == kept.strip and routes_no_new_strip(self, was)
   proved require if @strip_at(kept.number) is some(a) and kept.strip is some(b) {
     a.name == b.name and a.kind == b.kind
@@ -166,15 +166,15 @@ fn Desk.restore_strip(edit self, kept: StripCopy, was: ProofOnly<Desk>) {
   }
 }
 
-fn Desk.restore_routes(edit self, copies: [RouteCopy], was: ProofOnly<Desk>) {
+fn Desk.restore_routes(edit self, excerpts: [RouteExcerpt], was: ProofOnly<Desk>) {
   proved require every number: Int { @strip_at(number) == was.strip_at(number) }
-  proved require every kept in copies { was.route_at(kept.from, kept.to) == kept.route }
-  proved require covers_routes(copies, self, was)
+  proved require every kept in excerpts { was.route_at(kept.from, kept.to) == kept.route }
+  proved require covers_routes(excerpts, self, was)
   claim is_alike(self, was)
 
-  for at, kept in copies {
+  for at, kept in excerpts {
     invariant @routes.joins(@strips.by_id, @strips.by_id)
-    invariant every done in copies[..at] {
+    invariant every done in excerpts[..at] {
       route_between(@places, @routes, done.from, done.to) == done.route
     }
 

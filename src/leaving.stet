@@ -51,5 +51,5 @@ fn report_loss(plan: Plan, lost: Lost) {
 fn print_plan(plan: Plan, stream: Stream) {
   desk = plan.desk
   if desk.ids().is_empty() or (plan.file is some(file) and file.holds(desk)) { return }
-  output.print_whole(stream, heading, print => report.plan(desk, print))
+  output.print_whole(stream, heading, print => report.show(desk, print))
 }

@@ -35,7 +35,7 @@ pub fn format_gain(gain: Db?) -> Text {
 
 // Returns the gain of two signals that are summed as amplitudes, all in dB. It works from their
 // difference, since the amplitudes of a long path can be too large or too small for a float.
-pub fn sum_amplitudes(a: F64, b: F64) -> F64 {
+pub fn amplitude_sum_db(a: F64, b: F64) -> F64 {
   // The prover can't follow `pow` or `log10`. The range keeps the plain formula within a float's.
   tested claim if a.abs() <= 5000.0 and b.abs() <= 5000.0 {
     (result - 20.0 * (F64(10).pow(a / 20.0) + F64(10).pow(b / 20.0)).log10()).abs() <= 1e-9

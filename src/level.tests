@@ -22,10 +22,10 @@ test "gains have a sign and two places" {
 
 test "equal signals sum to 6.02 dB more, however loud or quiet" {
   gain = each(0.0, -20.0, 50_000.0, -50_000.0)
-  expect (sum_amplitudes(gain, gain) - gain).to_fixed(4) == "6.0206"
+  expect (amplitude_sum_db(gain, gain) - gain).to_fixed(4) == "6.0206"
 }
 
 test "a signal 20 dB down adds a tenth of the amplitude" {
-  expect sum_amplitudes(0.0, -20.0).to_fixed(4) == "0.8279"
-  expect sum_amplitudes(-20.0, 0.0).to_fixed(4) == "0.8279"
+  expect amplitude_sum_db(0.0, -20.0).to_fixed(4) == "0.8279"
+  expect amplitude_sum_db(-20.0, 0.0).to_fixed(4) == "0.8279"
 }

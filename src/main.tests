@@ -15,7 +15,7 @@ const setup_replies =
   "added track Kick\nadded group Drums, Band\nadded aux Wedge\nadded main Mains\n"
 
 // Runs the commands on a small desk, and leaves out the replies to setting that up.
-fn plan(commands: Str) -> CommandResult {
+fn run_on_small_desk(commands: Str) -> CommandResult {
   ran = run_command("", input: setup + commands)
   CommandResult { ..ran, stdout: ran.stdout.trim_prefix(setup_replies) }
 }
@@ -41,19 +41,24 @@ test "a desk is routed, and its gains are printed" with scenarios {
                         Kick -> Mains (-10.00 dB)
 
     """
-  with_tool(() => { expect plan(commands) == CommandResult { stdout } })
+  with_tool(() => {
+    expect run_on_small_desk(commands) == CommandResult { stdout }
+  })
 }
 
 test "a send is post-fader at first, and then keeps its tap" with scenarios {
   with_tool(() => {
-    expect plan("send Kick Wedge -1\nsend Kick Wedge -2 pre\nsend Kick Wedge +3").stdout
-      == "Kick -[-1 post]-> Wedge\nKick -[-2 pre]-> Wedge\nKick -[+3 pre]-> Wedge\n"
+    expect run_on_small_desk(
+      "send Kick Wedge -1\nsend Kick Wedge -2 pre\nsend Kick Wedge +3"
+    ).stdout == "Kick -[-1 post]-> Wedge\nKick -[-2 pre]-> Wedge\nKick -[+3 pre]-> Wedge\n"
   })
 }
 
 test "a refusal gives its line, and later lines still run" with scenarios {
   with_tool(() => {
-    expect plan("route Drums Band\nroute Band Mains Drums\nunroute Band Mains\nmute Band")
+    expect run_on_small_desk(
+      "route Drums Band\nroute Band Mains Drums\nunroute Band Mains\nmute Band"
+    )
       == CommandResult {
         exit_code: 1,
         stdout: "Drums -> Band\nBand muted\n",
@@ -61,14 +66,15 @@ test "a refusal gives its line, and later lines still run" with scenarios {
           + "line 7: Band doesn't feed Mains\n",
       }
 
-    expect plan("route Drums Kick").stderr == "line 5: Kick is a track, and only a bus can be fed\n"
-    expect plan("add aux kick").stderr == "line 5: the name kick is taken\n"
+    expect run_on_small_desk("route Drums Kick").stderr
+      == "line 5: Kick is a track, and only a bus can be fed\n"
+    expect run_on_small_desk("add aux kick").stderr == "line 5: the name kick is taken\n"
   })
 }
 
 test "blank lines and comments are passed over, and still count as lines" with scenarios {
   with_tool(() => {
-    expect plan("\n# mute Band\nunmute Kick\nmute") == CommandResult {
+    expect run_on_small_desk("\n# mute Band\nunmute Kick\nmute") == CommandResult {
       exit_code: 1,
       stdout: "Kick unmuted\n",
       stderr: "line 8: usage: mute NAME\n",
@@ -103,7 +109,7 @@ test "replies, questions and loops name every strip that's involved" with scenar
     """
   stderr = "line 10: that would make a loop: Y -> Band -> X -> Y\n"
   with_tool(() => {
-    expect plan(commands) == CommandResult { exit_code: 1, stdout, stderr }
+    expect run_on_small_desk(commands) == CommandResult { exit_code: 1, stdout, stderr }
   })
 }
 
@@ -113,15 +119,16 @@ test "gains prints every output, or just those named" with scenarios {
   (wedge, mains, ears) =
     (unrouted_table("Wedge (aux)"), unrouted_table("Mains (main)"), unrouted_table("Ears (aux)"))
   with_tool(() => {
-    expect plan("add aux Ears\ngains").stdout == "added aux Ears\n{wedge}{mains}{ears}"
-    expect plan("add aux Ears\ngains Ears Wedge").stdout == "added aux Ears\n{ears}{wedge}"
+    expect run_on_small_desk("add aux Ears\ngains").stdout == "added aux Ears\n{wedge}{mains}{ears}"
+    expect run_on_small_desk("add aux Ears\ngains Ears Wedge").stdout
+      == "added aux Ears\n{ears}{wedge}"
   })
 }
 
 test "quit, help and an empty desk" with scenarios {
   with_tool(() => {
-    expect plan("quit\nnonsense") == CommandResult {}
-    expect plan("help").stdout.contains("send SOURCE BUS DB [pre|post]")
+    expect run_on_small_desk("quit\nnonsense") == CommandResult {}
+    expect run_on_small_desk("help").stdout.contains("send SOURCE BUS DB [pre|post]")
     expect run_command("", input: "gains").stdout == "no outputs yet; add a main or an aux\n"
     expect run_command("--help").stdout.contains("usage")
     expect run_command("gig.mix extra").exit_code == 2
@@ -135,13 +142,13 @@ const asked = "Kick -> Drums\nDrums -> Mains\n"
 
 test "a bus in use is deleted only after a yes" with scenarios {
   with_tool(() => {
-    expect plan(routed + "delete Drums\nYes\nmute Drums") == CommandResult {
+    expect run_on_small_desk(routed + "delete Drums\nYes\nmute Drums") == CommandResult {
       exit_code: 1,
       stdout: asked + "deleted Drums\n",
       stderr: "line 9: nothing is named \"Drums\"\n",
     }
 
-    expect plan(routed + "delete Drums\nn\nmute Drums")
+    expect run_on_small_desk(routed + "delete Drums\nn\nmute Drums")
       == CommandResult { stdout: asked + "kept Drums\nDrums muted\n" }
   })
 }
@@ -149,9 +156,10 @@ test "a bus in use is deleted only after a yes" with scenarios {
 test "with no answer the bus is kept, and the next command isn't lost" with scenarios {
   stderr = "line 7: not done, since the next line isn't yes or no\n"
   with_tool(() => {
-    expect plan(routed + "delete Drums\nmute Drums")
+    expect run_on_small_desk(routed + "delete Drums\nmute Drums")
       == CommandResult { exit_code: 1, stdout: asked + "Drums muted\n", stderr }
-    expect plan(routed + "delete Drums") == CommandResult { exit_code: 1, stdout: asked, stderr }
+    expect run_on_small_desk(routed + "delete Drums")
+      == CommandResult { exit_code: 1, stdout: asked, stderr }
   })
 }
 
@@ -167,7 +175,7 @@ test "in a script, only a whole yes or no is an answer" with scenarios {
     ("yesterday", ""),
   )
   with_tool(() => {
-    ran = plan(routed + "delete Drums\n{answer}\n")
+    ran = run_on_small_desk(routed + "delete Drums\n{answer}\n")
     expect ran.stdout == asked + reply
     expect ran.exit_code == if reply == "" { 1 } else { 0 }
   })
@@ -183,7 +191,7 @@ test "a yes in a paste doesn't answer a question that hasn't been asked" with sc
 
 test "a track or an unused bus is deleted with no question" with scenarios {
   with_tool(() => {
-    expect plan("route Kick Drums\ndelete Kick\ndelete Drums")
+    expect run_on_small_desk("route Kick Drums\ndelete Kick\ndelete Drums")
       == CommandResult { stdout: "Kick -> Drums\ndeleted Kick\ndeleted Drums\n" }
   })
 }
@@ -486,7 +494,7 @@ test "the gains and refusals are those of a plain model" (starts_routed: Bool, s
 
     // What `show` prints is the whole desk, is accepted, and gives the same gains.
     shown = run_command("", input: expected.script + "show").stdout.trim_prefix(replies)
-    expect shown == expected.plan()
+    expect shown == expected.show()
     rebuilt = run_command("", input: shown + "gains")
     expect rebuilt.exit_code == 0 and rebuilt.stdout.ends_with(expected.gains())
   })
@@ -663,7 +671,7 @@ test "no tick counts if one makes a loop, or if the list is left" with scenarios
 
 test "a script has to name the buses" with scenarios {
   with_tool(() => {
-    expect plan("route Kick").stderr
+    expect run_on_small_desk("route Kick").stderr
       == "line 5: name the buses, since ticking them needs a terminal\n"
   })
 }
@@ -760,8 +768,9 @@ test "undo passes over what changed nothing, and gives the words as they were ty
 
 test "undo takes no other words, and help lists it" with scenarios {
   with_tool(() => {
-    expect plan("undo 2") == CommandResult { exit_code: 1, stderr: "line 5: usage: undo\n" }
-    expect plan("help").stdout.contains("\nundo ")
+    expect run_on_small_desk("undo 2")
+      == CommandResult { exit_code: 1, stderr: "line 5: usage: undo\n" }
+    expect run_on_small_desk("help").stdout.contains("\nundo ")
   })
 }
 
@@ -946,7 +955,7 @@ test "a file changes no reply, and ends up with what a plain model has" (steps: 
   for step in mesh + steps { expected.apply(step) }
   with_tool(() => {
     expect run_command("gig.mix", input: expected.script) == run_command("", input: expected.script)
-    expect read_file("gig.mix") == expected.plan()
+    expect read_file("gig.mix") == expected.show()
     expect run_command("gig.mix", input: "show\ngains") == CommandResult { stdout: expected.look() }
   })
 }
@@ -1320,7 +1329,7 @@ test "a copy that would make a loop drops nothing, and leaves nothing to undo" w
   routes = "route Kick Drums Mains\nroute Drums Band\nroute Band Mains\n"
   replies = "Kick -> Drums\nKick -> Mains\nDrums -> Band\nBand -> Mains\n"
   with_tool(() => {
-    expect plan("{routes}copy Mains {target}\nshow\nundo") == CommandResult {
+    expect run_on_small_desk("{routes}copy Mains {target}\nshow\nundo") == CommandResult {
       exit_code: 1,
       stdout: "{replies}{setup}{routes}undid route Band Mains\n",
       stderr: "line 8: that would make a loop: {way_round}\n",
@@ -1380,7 +1389,7 @@ test "a copy that can't be saved prints no routes, and isn't made" with scenario
 
 test "help lists copy, and a plan can't have it" with scenarios {
   with_tool(() => {
-    expect plan("help").stdout.contains("\ncopy FROM TO ")
+    expect run_on_small_desk("help").stdout.contains("\ncopy FROM TO ")
     write_file(
       "bad.mix",
       "add track Vox\nadd aux Mon1 Mon2\nsend Vox Mon1 -3 pre\ncopy Mon1 Mon2\n",
@@ -1400,9 +1409,9 @@ test "each copy prints and leaves what a plain model does" (steps: List<Step>) w
     var stdout = run_command("", input: expected.script).stdout
     for original in Name.all {
       for target in Name.all {
-        was = expected.plan()
+        was = expected.show()
         stdout += expected.copy_with_replies(original, target)
-        if expected.plan() != was {
+        if expected.show() != was {
           stdout += expected.look()
           stdout += expected.undo() else panic("the copy was a change")
         }

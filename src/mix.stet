@@ -52,7 +52,7 @@ spec fn sum_by(desk: Desk, heard: HeardStrips, source: StripId, buses: [StripId]
   bus = try buses.last()
   by_bus = F64(gain.hundredths_through(desk, source, bus)) + (try heard.get(bus)).total
   others = sum_by(desk, heard, source, buses[..buses.size - 1]) else return by_bus
-  100.0 * level.sum_amplitudes(others / 100.0, by_bus / 100.0)
+  100.0 * level.amplitude_sum_db(others / 100.0, by_bus / 100.0)
 }
 
 // The limit on its size shows that the path is a list that the program could hold.
@@ -133,7 +133,7 @@ fn sum_routes(desk: Desk, heard: HeardStrips, source: StripId) -> Heard? {
     rest = heard.get(bus) else continue
     first = gain.through_route(desk.strips.at(source), desk.routes.at(source, bus)) else continue
     by_bus = F64(first.units) + rest.total
-    total = if total is some(others) { sum_amplitudes(others, by_bus) } else { by_bus }
+    total = if total is some(others) { amplitude_sum_hundredths(others, by_bus) } else { by_bus }
     onward.push(bus)
   }
 
@@ -141,7 +141,9 @@ fn sum_routes(desk: Desk, heard: HeardStrips, source: StripId) -> Heard? {
 }
 
 // Sums two gains that are in hundredths of a dB.
-fn sum_amplitudes(a: F64, b: F64) -> F64 { 100.0 * level.sum_amplitudes(a / 100.0, b / 100.0) }
+fn amplitude_sum_hundredths(a: F64, b: F64) -> F64 {
+  100.0 * level.amplitude_sum_db(a / 100.0, b / 100.0)
+}
 
 // Returns true if routes lead from the strip to the output, even if they're silent.
 pub fn Mix.is_routed(self, source: StripId) -> Bool { @routed.has(source) }

@@ -71,7 +71,7 @@ fn Model.add(edit self, name: Name) {
 pub fn Model.apply(edit self, step: Step) {
   was = copy self
   @take_step(step)
-  if step is :delete_and_add(_) or (step is not :undo and @plan() != was.plan()) {
+  if step is :delete_and_add(_) or (step is not :undo and @show() != was.show()) {
     @past.push(Earlier {
       order: was.order,
       faders: was.faders,
@@ -94,7 +94,7 @@ pub fn Model.undo(edit self) -> Text? {
 // Adds `show` and `gains` to the script, and returns what they should print.
 pub fn Model.look(edit self) -> Text {
   @script += "show\ngains\n"
-  @plan() + @gains()
+  @show() + @gains()
 }
 
 fn Model.take_step(edit self, step: Step) {
@@ -258,7 +258,7 @@ fn cells(paths: [(Text, F64)]) -> Text {
 }
 
 // Returns what `show` should print. It has the settings that no gain reveals.
-pub fn Model.plan(self) -> Text {
+pub fn Model.show(self) -> Text {
   var text = ""
   for at, name in @order {
     if at == 0 or @order[at - 1].kind != name.kind { text += "\nadd {name.kind}" }

@@ -113,7 +113,7 @@ fn PlanFile.take_back(self, written: Snapshot) {
 fn plan_lines(desk: Desk) -> List<u8> {
   var lines = List<u8>()
   if desk.ids().is_empty() { return lines }
-  report.plan(desk, line => {
+  report.show(desk, line => {
     lines.extend(line)
     lines.push('\n')
   })

@@ -76,7 +76,7 @@ pub fn path_text(desk: Desk, path: [StripId]) -> Text {
 }
 
 // Prints the commands that rebuild this desk from an empty one.
-pub fn plan<E>(desk: Desk, print: fn(Str) fails E) {
+pub fn show<E>(desk: Desk, print: fn(Str) fails E) {
   ids = desk.ids()
   if ids.is_empty() { print("# the desk is empty") }
   for alike in ids.chunks_by(id => desk.strips.at(id).kind) {

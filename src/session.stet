@@ -60,7 +60,7 @@ fn run(edit plan: Plan, edit input: Input, parsed: Command, line: [u8]) -> Next 
     :undo => Replies.print("undid {command.words_of(plan.undo())}")
     :gains([]) => Replies.print("no outputs yet; add a main or an aux")
     :gains(outputs) => print_report(input, print => report.gains(plan.desk, outputs, print))
-    :show => print_report(input, print => report.plan(plan.desk, print))
+    :show => print_report(input, print => report.show(plan.desk, print))
     :help => Replies.print(help())
     :quit => return :quit
   }
