@@ -1,9 +1,9 @@
 // The ways to edit a desk. Nothing here asks or prints.
-import ./command { Refused }
 import ./desk {
   Desk, Excerpt, Kind, Refusal, StripId, has_added, has_removed, has_set_fader, has_set_muted,
 }
 import ./level { Level }
+import ./refused { Refused }
 import ./routing { Feedback, Route, Tap }
 
 // `route_only` also removes the source's other routes.

@@ -6,6 +6,7 @@ import ./comment
 import ./desk { Desk, Kind, StripId }
 import ./level { Level }
 import ./lines
+import ./refused { Refused }
 import ./routing { Tap }
 
 pub table Verb | operands: Str                  | summary: Str {
@@ -33,9 +34,6 @@ pub type Command =
   | show
   | help
   | quit
-
-// Says why a line wasn't carried out.
-pub data Refused { message: Text }
 
 // Returns none for a blank line or a comment.
 pub fn parse(desk: Desk, line: [u8]) -> Command? {

@@ -6,7 +6,6 @@
 import screen_io { Interrupted, ScreenIo }
 import terminal
 import extra/prompt
-import ./command { Refused }
 import ./comment
 import ./completion
 import ./desk { Desk }
@@ -14,6 +13,7 @@ import ./keyboard { Keyboard }
 import ./keys
 import ./lines { LineReader }
 import ./output { Replies }
+import ./refused { Refused }
 import ./session_kind { SessionKind }
 
 // `pending_lines` holds the later lines of a paste, or a line that was read as an answer but wasn't

@@ -3,12 +3,12 @@ import cli
 import io
 import screen_io { ScreenIo }
 import terminal
-import ./command { Refused }
 import ./input { Input }
 import ./leaving
 import ./output { Printer, Replies }
 import ./plan { Plan }
 import ./plan_file { BadLine, PlanFile }
+import ./refused { Refused }
 import ./session
 import ./session_kind
 

@@ -1,9 +1,9 @@
 // The desk that's being worked on, its file, and the changes that can be undone. Every change goes
 // through here. With a file, it's made to a copy of the desk, which is only kept once it's saved.
 import ./change { Change }
-import ./command { Refused }
 import ./desk { Desk, Excerpt, is_alike }
 import ./plan_file { PlanFile }
+import ./refused { Refused }
 
 // A change that's still standing. It keeps just what it replaced, since a copy of the whole desk
 // for each one would make a long script very slow. Only claims read `was`, the desk before it.

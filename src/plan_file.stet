@@ -2,10 +2,11 @@
 import file_changes { Snapshot }
 import io
 import ./change { Change }
-import ./command { Refused }
+import ./command
 import ./comment
 import ./desk { Desk }
 import ./lines
+import ./refused { Refused }
 import ./report
 
 // `notes` are the lines that had a comment when the file was opened. `seen` is what it held when

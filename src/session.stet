@@ -2,12 +2,13 @@
 import sockets { Signals }
 import unicode
 import ./change { Change }
-import ./command { Command, Refused, Verb }
+import ./command { Command, Verb }
 import ./desk { Desk, StripId, has_removed }
 import ./input { Input }
 import ./keyboard
 import ./output { Lost, Replies, Stopped }
 import ./plan { Plan, is_recorded, is_unchanged, is_undone }
+import ./refused { Refused }
 import ./report
 import ./routing { Routes }
 
