@@ -20,6 +20,14 @@ fn run_on_small_desk(commands: Str) -> CommandResult {
   CommandResult { ..ran, stdout: ran.stdout.trim_prefix(setup_replies) }
 }
 
+// Runs a script and then the commands, and leaves out what the script alone prints.
+fn run_after(script: Str, commands: Str) -> CommandResult {
+  replies = run_command("", input: script).stdout
+  ran = run_command("", input: script + commands)
+  expect ran.stdout.starts_with(replies)
+  CommandResult { ..ran, stdout: ran.stdout.trim_prefix(replies) }
+}
+
 test "a desk is routed, and its gains are printed" with scenarios {
   commands = """
     route Kick Drums Mains
@@ -184,7 +192,7 @@ test "in a script, only a whole yes or no is an answer" with scenarios {
 test "a yes in a paste doesn't answer a question that hasn't been asked" with scenarios {
   with_tool(() => {
     app = start_at_prompt()
-    press(app, "\u{1b}[200~{routed}delete Drums\nyes\n\u{1b}[201~\r", "its routes? [y/N]")
+    press(app, pasted("{routed}delete Drums\nyes\n"), "its routes? [y/N]")
     press(app, "\r", "kept Drums\nrefused: there's no command \"yes\"; try help\nmix>")
   })
 }
@@ -212,8 +220,7 @@ test "show prints commands that rebuild the desk" with scenarios {
 
     """
   with_tool(() => {
-    expect run_command("", input: commands + "show").stdout
-      == run_command("", input: commands).stdout + commands
+    expect run_after(commands, "show").stdout == commands
     expect run_command("", input: "show").stdout == "# the desk is empty\n"
   })
 }
@@ -385,11 +392,16 @@ const every_kind_of_line = setup + """
   mute Kick
   """
 
-table Space | text: Str {
-  plain     | " "
-  tab       | "\t"
-  no_break  | "\u{a0}"
-  wide      | "\u{3000}"
+table Space    | text: Str  | is_break: Bool {
+  plain        | " "        | false
+  tab          | "\t"       | false
+  no_break     | "\u{a0}"   | false
+  wide         | "\u{3000}" | false
+  vertical_tab | "\u{b}"    | true
+  form_feed    | "\u{c}"    | true
+  next_line    | "\u{85}"   | true
+  line         | "\u{2028}" | true
+  paragraph    | "\u{2029}" | true
 }
 
 // Random bytes are seldom text, and seldom mean anything to a command, so a note has words too.
@@ -459,9 +471,8 @@ test "show rebuilds the desk, whichever names were accepted" (spellings: [Spelli
 
     """
   with_tool(() => {
-    replies = run_command("", input: script).stdout
-    shown = run_command("", input: script + "show").stdout.trim_prefix(replies)
-    gains = run_command("", input: script + "gains").stdout.trim_prefix(replies)
+    shown = run_after(script, "show").stdout
+    gains = run_after(script, "gains").stdout
     rebuilt = run_command("", input: shown + "gains\nshow")
     expect rebuilt.exit_code == 0 and rebuilt.stdout.ends_with(gains + shown)
   })
@@ -485,15 +496,14 @@ test "the gains and refusals are those of a plain model" (starts_routed: Bool, s
 
   for step in steps { expected.apply(step) }
   with_tool(() => {
-    replies = run_command("", input: expected.script).stdout
-    ran = run_command("", input: expected.script + "gains")
-    expect ran.stdout.strip_prefix(replies) == expected.gains()
+    ran = run_after(expected.script, "gains")
+    expect ran.stdout == expected.gains()
     expect ran.stderr.lines().map(line => "{line.cut(':').0}")
       == expected.refused_lines.map(number => "line {number}")
     expect ran.exit_code == if expected.refused_lines.is_empty() { 0 } else { 1 }
 
     // What `show` prints is the whole desk, is accepted, and gives the same gains.
-    shown = run_command("", input: expected.script + "show").stdout.trim_prefix(replies)
+    shown = run_after(expected.script, "show").stdout
     expect shown == expected.show()
     rebuilt = run_command("", input: shown + "gains")
     expect rebuilt.exit_code == 0 and rebuilt.stdout.ends_with(expected.gains())
@@ -505,9 +515,10 @@ test "each undo leaves what a plain model had before that change" (steps: List<S
   var expected = Model.new()
   for step in mesh + steps { expected.apply(step) }
   with_tool(() => {
-    var stdout = run_command("", input: expected.script).stdout
+    start = copy expected.script
+    var stdout = ""
     while expected.undo() is some(replies) { stdout += replies + expected.look() }
-    expect run_command("", input: expected.script).stdout == stdout
+    expect run_after(start, expected.script[start.size..]).stdout == stdout
   })
 }
 
@@ -517,19 +528,43 @@ fn screen(app: HostProcess) -> Text {
   pane.frame(0).text()
 }
 
-// Types the keys, and waits for the screen to show the text.
-fn press(app: HostProcess, keys: Str, expected: Str) {
-  app.type_text(keys)
+fn expect_on_screen(app: HostProcess, expected: Str) {
   _ = becomes_true(1s, () => screen(app).contains(expected))
   expect screen(app).contains(expected)
+}
+
+// For a test of what the screen shows. It sends exactly these keys, and waits for the text.
+fn press(app: HostProcess, keys: [u8], expected: Str) {
+  app.type_bytes(keys)
+  expect_on_screen(app, expected)
+}
+
+// Returns the keys of a bracketed paste, and then Enter.
+fn pasted(bytes: [u8]) -> List<u8> { concat(["\u{1b}[200~", bytes, "\u{1b}[201~\r"]) }
+
+type Entry = typed | typed_slowly | pasted
+
+// For a test of what lines do. It ends each with Enter, and waits until they must all have run.
+fn enter(app: HostProcess, lines: [u8], entry: Entry = :typed) {
+  keys = (lines.strip_suffix("\n") else lines).replace("\n", "\r")
+  match entry {
+    :typed => app.type_bytes(concat([keys, "\r"]))
+    :typed_slowly => for key in concat([keys, "\r"]) {
+      app.type_bytes([key])
+      scenarios.wait(2s)
+    }
+    :pasted => app.type_bytes(pasted(keys))
+  }
+
+  scenarios.wait(10m)
 }
 
 // Starts the program on a terminal, and pastes the lines that set up a small desk.
 fn start_at_prompt(file: Str = "") -> HostProcess {
   app = start_command(file, has_terminal: true)
   app.resize(80, 60)
-  press(app, "", "mix>")
-  press(app, "\u{1b}[200~{setup}\u{1b}[201~\r", "added main Mains\nmix>")
+  expect_on_screen(app, "mix>")
+  press(app, pasted(setup), "added main Mains\nmix>")
   app
 }
 
@@ -550,7 +585,7 @@ test "a note is left out at the prompt and in a paste, and Tab offers nothing in
     app = start_at_prompt()
     press(app, "add track Vox # lead singer\r", "added track Vox\nmix>")
     press(app, "route Vox Band # wdg\t\r", "route Vox Band # wdg\nVox -> Band\nmix>")
-    press(app, "\u{1b}[200~mute Vox # Kick\rfader Vox -6 # -3\u{1b}[201~\r", "at -6 dB\nmix>")
+    press(app, pasted("mute Vox # Kick\rfader Vox -6 # -3"), "at -6 dB\nmix>")
     press(app, "show\r", setup + "add track Vox\nfader Vox -6\nmute Vox\nroute Vox Band\nmix>")
   })
 }
@@ -822,8 +857,8 @@ test "a plan opens with no replies, and its lines can't be undone and aren't cou
 test "the prompt says whether the plan is new, and a missing one is an empty desk" with scenarios {
   with_tool(() => {
     write_file("hall.mix", "")
-    press(start_command("hall.mix", has_terminal: true), "", "opened hall.mix\nType help")
-    press(start_command("gig.mix", has_terminal: true), "", "new plan gig.mix\nType help")
+    expect_on_screen(start_command("hall.mix", has_terminal: true), "opened hall.mix\nType help")
+    expect_on_screen(start_command("gig.mix", has_terminal: true), "new plan gig.mix\nType help")
     expect run_command("gig.mix", input: "show")
       == CommandResult { stdout: "# the desk is empty\n" }
     expect read_file("gig.mix") is none
@@ -1018,7 +1053,7 @@ test "once something else has changed the file, only changes are refused" with s
 test "a file that a second run has created isn't overwritten" with scenarios {
   with_tool(() => {
     app = start_command("gig.mix", has_terminal: true)
-    press(app, "", "mix>")
+    expect_on_screen(app, "mix>")
     expect run_command("gig.mix", input: "add track Kick").exit_code == 0
     press(app, "add track {each("Kick", "Vox")}\r", "refused: gig.mix has changed; open it again")
     expect read_file("gig.mix") == "add track Kick\n"
@@ -1098,7 +1133,7 @@ test "what an editor saves while a change waits for the disk isn't lost" with sc
     app.type_text("mute Kick\r")
     scenarios.wait(250ms)
     write_file("gig.mix", hall)
-    press(app, "", "refused: gig.mix has changed; open it again")
+    expect_on_screen(app, "refused: gig.mix has changed; open it again")
     expect read_file("gig.mix") == hall
   })
 }
@@ -1406,7 +1441,8 @@ test "each copy prints and leaves what a plain model does" (steps: List<Step>) w
   var expected = Model.new()
   for step in mesh + steps { expected.apply(step) }
   with_tool(() => {
-    var stdout = run_command("", input: expected.script).stdout
+    start = copy expected.script
+    var stdout = ""
     for original in Name.all {
       for target in Name.all {
         was = expected.show()
@@ -1419,7 +1455,7 @@ test "each copy prints and leaves what a plain model does" (steps: List<Step>) w
     }
 
     stdout += expected.look()
-    ran = run_command("", input: expected.script)
+    ran = run_after(start, expected.script[start.size..])
     expect ran.stdout == stdout
     expect ran.stderr.lines().map(line => "{line.cut(':').0}")
       == expected.refused_lines.map(number => "line {number}")
@@ -1428,12 +1464,6 @@ test "each copy prints and leaves what a plain model does" (steps: List<Step>) w
 
 const farewell = "# To carry on another time, paste these lines at the prompt.\n"
 const closed = "mixbus: can't write to standard output: it's closed\n"
-
-// Types lines, and waits long enough for them all to be carried out.
-fn enter(app: HostProcess, lines: Str) {
-  app.type_text(lines.replace("\n", "\r"))
-  scenarios.wait(10m)
-}
 
 type Term = xterm | dumb
 
@@ -1453,27 +1483,25 @@ test "whenever a typed session's output is lost, it stops there, and the plan is
   last_line = each("add track Last\n", "gains\n", "show\n", "help\n")
   with_tool(() => {
     // The command whose reply is lost has been carried out, and no later one is.
-    script = expected.script + last_line
-    plan = run_command("", input: script + "show").stdout
-      .trim_prefix(run_command("", input: script).stdout)
+    shown = run_after(expected.script + last_line, "show").stdout
 
     app = start_piped(term, if has_file { "gig.mix" } else { "" })
     enter(app, expected.script)
     app.close_output()
     enter(app, "{last_line}add track Late\nquit\n")
     expect app.wait_for_exit(1s) == 2
-    expect app.stderr().cut_text(closed).1 == if has_file { "" } else { farewell + plan }
-    expect read_file("gig.mix") == if has_file { plan } else { none }
+    expect app.stderr().cut_text(closed).1 == if has_file { "" } else { farewell + shown }
+    expect read_file("gig.mix") == if has_file { shown } else { none }
   })
 }
 
 test "if leaving can't print the plan on standard output, it's on standard error" with scenarios {
-  (term, keys): (Term, Str) = each((:xterm, "quit\n"), (:xterm, "\u{4}"), (:dumb, "quit\n"))
+  (term, keys): (Term, Str) = each((:xterm, "quit\r"), (:xterm, "\u{4}"), (:dumb, "quit\r"))
   with_tool(() => {
     app = start_piped(term)
     enter(app, setup)
     app.close_output()
-    enter(app, keys)
+    app.type_text(keys)
     expect app.wait_for_exit(1s) == 2
     expect app.stderr().cut_text(closed).1 == farewell + setup
   })
@@ -1497,12 +1525,11 @@ test "the prompt refuses a name that isn't UTF-8, and doesn't alter it" with sce
   keys = each(
     concat(["add track Fl", o_umlaut, "te\r"]),
     concat(["mute Ki", u_umlaut, "ck\r"]),
-    concat(["\u{1b}[200~add track Caf", e_acute, "\u{1b}[201~\r"]),
+    pasted(concat(["add track Caf", e_acute])),
   )
   with_tool(() => {
     app = start_at_prompt()
-    app.type_bytes(keys)
-    press(app, "", not_utf8)
+    press(app, keys, not_utf8)
     press(app, "show\r", "show\n{setup}mix>")
   })
 }
@@ -1524,21 +1551,6 @@ fn bytes_of(pieces: Pieces) -> List<u8> {
   })
 }
 
-type Entry = typed | typed_slowly | pasted
-
-fn enter_as(app: HostProcess, entry: Entry, line: [u8]) {
-  match entry {
-    :typed => app.type_bytes(line)
-    :typed_slowly => for byte in line {
-      app.type_bytes([byte])
-      scenarios.wait(2s)
-    }
-    :pasted => app.type_bytes(concat(["\u{1b}[200~", line, "\u{1b}[201~"]))
-  }
-
-  enter(app, "\n")
-}
-
 // Returns a script's refusals, or the prompt's, without what comes before each.
 fn reasons(stderr: Str, label: Str) -> List<Text> {
   stderr.lines().filter_map(line => line.cut_text(label).1).map(reason => reason)
@@ -1550,7 +1562,7 @@ test "a line's bytes mean at the prompt what they do in a script" (pieces: Piece
   with_tool(() => {
     script = run_command("script.mix", input: line)
     app = start_piped(:xterm, "typed.mix")
-    enter_as(app, entry, line)
+    enter(app, line, entry)
     expect read_file_bytes("typed.mix") == read_file_bytes("script.mix")
     expect reasons(app.stderr(), "refused: ") == reasons(script.stderr, "line 1: ")
   })
@@ -1561,10 +1573,8 @@ test "at the prompt, a bad byte can be in a comment or be erased, but spoils an 
   e_acute: List<u8> = [0xe9]
   with_tool(() => {
     app = start_at_prompt()
-    app.type_bytes(concat(["route Kick Drums # caf", e_acute, "\r"]))
-    press(app, "", "Kick -> Drums\nmix>")
-    app.type_bytes(concat(["add track Caf", e_acute, "\u{7f}e\r"]))
-    press(app, "", "added track Cafe\nmix>")
+    press(app, concat(["route Kick Drums # caf", e_acute, "\r"]), "Kick -> Drums\nmix>")
+    press(app, concat(["add track Caf", e_acute, "\u{7f}e\r"]), "added track Cafe\nmix>")
     press(app, "delete Drums\r", "[y/N]")
     app.type_bytes(concat(["y", e_acute, "\r"]))
     press(app, "\u{3}", "kept Drums\nmix>")
@@ -1657,7 +1667,8 @@ test "any other line break between a command's words is refused" with scenarios 
   })
 }
 
-test "anywhere else it's a space, and doesn't end a comment" with scenarios {
+test "a line break that isn't between a command's words is a space, and ends no comment"
+    with scenarios {
   input = "\u{c}\n\u{c}add track Kick Vox\u{b}\nmute Kick\u{2028}# old\u{b}mute Vox\n"
     + "# note\u{2029}delete Vox\nshow\n"
   stdout = "added track Kick, Vox\nKick muted\nadd track Kick Vox\nmute Kick\n"
@@ -1719,18 +1730,11 @@ test "a plan means the same however its lines end" (endings: [Ending; 5], is_bad
   })
 }
 
-table Gap      | text: Str  | is_break: Bool {
-  space        | " "        | false
-  no_break     | "\u{a0}"   | false
-  vertical_tab | "\u{b}"    | true
-  form_feed    | "\u{c}"    | true
-  next_line    | "\u{85}"   | true
-  line         | "\u{2028}" | true
-  paragraph    | "\u{2029}" | true
-}
+// At the prompt, a tab is the Tab key.
+type TypedSpace = Space where it is not :tab
 
 test "a line break is refused just if it's between a command's words, wherever the line comes from" (
-  gap: Gap,
+  gap: TypedSpace,
   is_padded: Bool,
   is_pasted: Bool,
 ) with scenarios {
@@ -1754,7 +1758,7 @@ test "a line break is refused just if it's between a command's words, wherever t
     expect opened.stdout == (saved else "")
 
     app = start_piped(:xterm, "typed.mix")
-    enter_as(app, if is_pasted { :pasted } else { :typed }, line)
+    enter(app, line, if is_pasted { :pasted } else { :typed })
     expect reasons(app.stderr(), "refused: ") == refusals
     expect read_file("typed.mix") == saved
   })
@@ -1765,8 +1769,8 @@ test "Ctrl-K and Ctrl-L are still keys, when they come alone or after another ed
   with_tool(() => {
     app = start_at_prompt()
     press(app, "delete Kick\u{1}\u{b}mute Band\r", "Band muted\nmix>")
-    enter_as(app, :typed_slowly, "mute Ki\u{c}c\u{b}k")
-    press(app, "", "Kick muted\nmix>")
+    enter(app, "mute Ki\u{c}c\u{b}k", :typed_slowly)
+    expect_on_screen(app, "Kick muted\nmix>")
   })
 }
 
