@@ -1,32 +1,20 @@
-// These tests run the real main on a simulated machine, first in a pipe and then on a terminal.
+// These tests run the real main on a simulated machine. So do those in scenes/, which has a file
+// for each subject.
 import unix
-import extra/tui
 import server/scenarios {
-  CommandResult, HostProcess, becomes_true, check_all_or_nothing, check_concurrent, main_host,
-  read_file, read_file_bytes, remove_file, set_disk_fault, run_command, start_command, write_file,
+  CommandResult, becomes_true, check_all_or_nothing, check_concurrent, main_host, read_file,
+  read_file_bytes, remove_file, run_command, set_disk_fault, start_command, write_file,
 }
 import ./model { Model, Name, Step }
-
-fn with_tool(scene: fn()) { scenarios.run(main, autostart: false, scene) }
-
-const setup = "add track Kick\nadd group Drums Band\nadd aux Wedge\nadd main Mains\n"
-
-const setup_replies =
-  "added track Kick\nadded group Drums, Band\nadded aux Wedge\nadded main Mains\n"
-
-// Runs the commands on a small desk, and leaves out the replies to setting that up.
-fn run_on_small_desk(commands: Str) -> CommandResult {
-  ran = run_command("", input: setup + commands)
-  CommandResult { ..ran, stdout: ran.stdout.trim_prefix(setup_replies) }
+import ./scenes/harness {
+  Entry, Term, enter, expect_on_screen, pasted, press, reasons, run_after, run_on_small_desk,
+  screen, setup, start_at_prompt, start_piped,
+}
+import ./scenes/samples {
+  Note, Space, every_kind_of_line, hall, hall_shown, mesh, routed, unrouted_table,
 }
 
-// Runs a script and then the commands, and leaves out what the script alone prints.
-fn run_after(script: Str, commands: Str) -> CommandResult {
-  replies = run_command("", input: script).stdout
-  ran = run_command("", input: script + commands)
-  expect ran.stdout.starts_with(replies)
-  CommandResult { ..ran, stdout: ran.stdout.trim_prefix(replies) }
-}
+pub fn with_tool(scene: fn()) { scenarios.run(main, autostart: false, scene) }
 
 test "a desk is routed, and its gains are printed" with scenarios {
   commands = """
@@ -121,8 +109,6 @@ test "replies, questions and loops name every strip that's involved" with scenar
   })
 }
 
-fn unrouted_table(output: Str) -> Text { "{output}\n  Kick     -inf dB  not routed\n" }
-
 test "gains prints every output, or just those named" with scenarios {
   (wedge, mains, ears) =
     (unrouted_table("Wedge (aux)"), unrouted_table("Mains (main)"), unrouted_table("Ears (aux)"))
@@ -142,8 +128,6 @@ test "quit, help and an empty desk" with scenarios {
     expect run_command("gig.mix extra").exit_code == 2
   })
 }
-
-const routed = "route Kick Drums\nroute Drums Mains\n"
 
 const asked = "Kick -> Drums\nDrums -> Mains\n"
   + "Drums is fed by Kick and feeds Mains. Delete it and its routes? [yes/no]\n"
@@ -363,65 +347,6 @@ test "a note needn't be UTF-8, though its command has to be" with scenarios {
   })
 }
 
-// Every command, both answers, an unanswered question, and lines that are blank or refused.
-const every_kind_of_line = setup + """
-  route Kick Drums Band
-  route Drums Mains
-  route Kick
-  send Kick Wedge -3
-  send Drums Wedge -6 pre
-  unroute Kick Band
-  copy Drums Band
-  fader Kick -10
-  fader Kick
-
-  mute Band
-  unmute Band
-  delete Drums
-
-  delete Drums
-  no
-  gains
-  gains Wedge
-  delete Drums
-  yes
-  undo
-  help
-  show
-  quit
-  mute Kick
-  """
-
-table Space    | text: Str  | is_break: Bool {
-  plain        | " "        | false
-  tab          | "\t"       | false
-  no_break     | "\u{a0}"   | false
-  wide         | "\u{3000}" | false
-  vertical_tab | "\u{b}"    | true
-  form_feed    | "\u{c}"    | true
-  next_line    | "\u{85}"   | true
-  line         | "\u{2028}" | true
-  paragraph    | "\u{2029}" | true
-}
-
-// Random bytes are seldom text, and seldom mean anything to a command, so a note has words too.
-type Scrap = bytes(List<u8>) | text(Text) | yes | bus | tap | mark
-data Note { before: Space, after: Space, scraps: List<Scrap> }
-
-// Returns the note from its # on.
-fn Note.bytes(self, is_on_own_line: Bool) -> List<u8> {
-  written = @scraps.flat_map(scrap => match scrap {
-    :bytes(bytes) => bytes.filter(byte => byte is not '\n' | '\r')
-    :text(text) => text.bytes.filter(byte => byte is not '\n' | '\r')
-    :yes => concat(["yes "])
-    :bus => concat(["Mains "])
-    :tap => concat(["pre "])
-    :mark => concat(["# "])
-  })
-
-  concat(["#", if is_on_own_line or written.is_empty() { "" } else { @after.text }, written])
-}
-
 test "whatever a note says, its line is read as if it ended there" (notes: [Note; 3])
     with scenarios {
   var bare = "", annotated = List<u8>()
@@ -478,15 +403,6 @@ test "show rebuilds the desk, whichever names were accepted" (spellings: [Spelli
   })
 }
 
-// Random steps seldom build long parallel paths, so some runs start with them.
-const mesh: List<Step> = [
-  :route(:kick, :drums, :band),
-  :route(:vox, :band, :mains),
-  :route(:drums, :band, :mains),
-  :route(:band, :wedge, :mains),
-  :send(:kick, :wedge, :half, true),
-]
-
 test "the gains and refusals are those of a plain model" (starts_routed: Bool, steps: List<Step>)
     with scenarios {
   var expected = Model.new()
@@ -520,52 +436,6 @@ test "each undo leaves what a plain model had before that change" (steps: List<S
     while expected.undo() is some(replies) { stdout += replies + expected.look() }
     expect run_after(start, expected.script[start.size..]).stdout == stdout
   })
-}
-
-fn screen(app: HostProcess) -> Text {
-  var pane = tui.Pane.new(80, 60, 0)
-  _ = pane.push(app.terminal_output().bytes)
-  pane.frame(0).text()
-}
-
-fn expect_on_screen(app: HostProcess, expected: Str) {
-  _ = becomes_true(1s, () => screen(app).contains(expected))
-  expect screen(app).contains(expected)
-}
-
-// For a test of what the screen shows. It sends exactly these keys, and waits for the text.
-fn press(app: HostProcess, keys: [u8], expected: Str) {
-  app.type_bytes(keys)
-  expect_on_screen(app, expected)
-}
-
-// Returns the keys of a bracketed paste, and then Enter.
-fn pasted(bytes: [u8]) -> List<u8> { concat(["\u{1b}[200~", bytes, "\u{1b}[201~\r"]) }
-
-type Entry = typed | typed_slowly | pasted
-
-// For a test of what lines do. It ends each with Enter, and waits until they must all have run.
-fn enter(app: HostProcess, lines: [u8], entry: Entry = :typed) {
-  keys = (lines.strip_suffix("\n") else lines).replace("\n", "\r")
-  match entry {
-    :typed => app.type_bytes(concat([keys, "\r"]))
-    :typed_slowly => for key in concat([keys, "\r"]) {
-      app.type_bytes([key])
-      scenarios.wait(2s)
-    }
-    :pasted => app.type_bytes(pasted(keys))
-  }
-
-  scenarios.wait(10m)
-}
-
-// Starts the program on a terminal, and pastes the lines that set up a small desk.
-fn start_at_prompt(file: Str = "") -> HostProcess {
-  app = start_command(file, has_terminal: true)
-  app.resize(80, 60)
-  expect_on_screen(app, "mix>")
-  press(app, pasted(setup), "added main Mains\nmix>")
-  app
 }
 
 test "Tab completes names, and leaving prints the plan" with scenarios {
@@ -821,29 +691,6 @@ test "a round of ticks is undone whole, unless it changed nothing" with scenario
     press(app, "show\r", setup + "send Kick Drums -6 pre\nmix>")
   })
 }
-
-const hall = """
-  # Town Hall, Friday
-  add track Vox # lead singer
-  add track Kick
-
-  add aux Wedge
-  add main PA
-  send Vox Wedge -3 pre # she likes it loud
-  route Vox PA
-  fader Vox -10
-
-  """
-
-const hall_shown = """
-  add track Vox Kick
-  add aux Wedge
-  add main PA
-  fader Vox -10
-  route Vox PA
-  send Vox Wedge -3 pre
-
-  """
 
 test "a plan opens with no replies, and its lines can't be undone and aren't counted"
     with scenarios {
@@ -1465,12 +1312,6 @@ test "each copy prints and leaves what a plain model does" (steps: List<Step>) w
 const farewell = "# To carry on another time, paste these lines at the prompt.\n"
 const closed = "mixbus: can't write to standard output: it's closed\n"
 
-type Term = xterm | dumb
-
-fn start_piped(term: Term, file: Str = "") -> HostProcess {
-  start_command("TERM={term} {file}", has_piped_output: true, has_terminal: true)
-}
-
 type FewSteps = List<Step> where it.size <= 5
 
 test "whenever a typed session's output is lost, it stops there, and the plan is kept" (
@@ -1549,11 +1390,6 @@ fn bytes_of(pieces: Pieces) -> List<u8> {
     :space => concat([" "])
     :mark => concat([" # "])
   })
-}
-
-// Returns a script's refusals, or the prompt's, without what comes before each.
-fn reasons(stderr: Str, label: Str) -> List<Text> {
-  stderr.lines().filter_map(line => line.cut_text(label).1).map(reason => reason)
 }
 
 test "a line's bytes mean at the prompt what they do in a script" (pieces: Pieces, entry: Entry)
