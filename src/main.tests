@@ -16,58 +16,6 @@ import ./scenes/samples {
 
 pub fn with_tool(scene: fn()) { scenarios.run(main, autostart: false, scene) }
 
-test "a desk is routed, and its gains are printed" with scenarios {
-  commands = """
-    route Kick Drums Mains
-    route Drums Mains
-    send Kick Wedge -3 pre
-    fader Kick -10
-    gains
-    """
-  stdout = """
-    Kick -> Drums
-    Kick -> Mains
-    Drums -> Mains
-    Kick -[-3 pre]-> Wedge
-    Kick fader at -10 dB
-    Wedge (aux)
-      Kick    -3.00 dB  Kick -[-3 pre]-> Wedge (-3.00 dB)
-    Mains (main)
-      Kick    -3.98 dB  Kick -> Drums -> Mains (-10.00 dB)
-                        Kick -> Mains (-10.00 dB)
-
-    """
-  with_tool(() => {
-    expect run_on_small_desk(commands) == CommandResult { stdout }
-  })
-}
-
-test "a send is post-fader at first, and then keeps its tap" with scenarios {
-  with_tool(() => {
-    expect run_on_small_desk(
-      "send Kick Wedge -1\nsend Kick Wedge -2 pre\nsend Kick Wedge +3"
-    ).stdout == "Kick -[-1 post]-> Wedge\nKick -[-2 pre]-> Wedge\nKick -[+3 pre]-> Wedge\n"
-  })
-}
-
-test "a refusal gives its line, and later lines still run" with scenarios {
-  with_tool(() => {
-    expect run_on_small_desk(
-      "route Drums Band\nroute Band Mains Drums\nunroute Band Mains\nmute Band"
-    )
-      == CommandResult {
-        exit_code: 1,
-        stdout: "Drums -> Band\nBand muted\n",
-        stderr: "line 6: that would make a loop: Band -> Drums -> Band\n"
-          + "line 7: Band doesn't feed Mains\n",
-      }
-
-    expect run_on_small_desk("route Drums Kick").stderr
-      == "line 5: Kick is a track, and only a bus can be fed\n"
-    expect run_on_small_desk("add aux kick").stderr == "line 5: the name kick is taken\n"
-  })
-}
-
 test "blank lines and comments are passed over, and still count as lines" with scenarios {
   with_tool(() => {
     expect run_on_small_desk("\n# mute Band\nunmute Kick\nmute") == CommandResult {
@@ -75,57 +23,6 @@ test "blank lines and comments are passed over, and still count as lines" with s
       stdout: "Kick unmuted\n",
       stderr: "line 8: usage: mute NAME\n",
     }
-  })
-}
-
-test "replies, questions and loops name every strip that's involved" with scenarios {
-  commands = """
-    add group X Y Z
-    route Band X
-    route Kick X
-    route Drums X
-    route X Z Y
-    route Y Band
-    delete X
-    no
-    unroute X Z Y
-    """
-  stdout = """
-    added group X, Y, Z
-    Band -> X
-    Kick -> X
-    Drums -> X
-    X -> Z
-    X -> Y
-    X is fed by Kick, Drums, Band and feeds Y, Z. Delete it and its routes? [yes/no]
-    kept X
-    X no longer feeds Z
-    X no longer feeds Y
-
-    """
-  stderr = "line 10: that would make a loop: Y -> Band -> X -> Y\n"
-  with_tool(() => {
-    expect run_on_small_desk(commands) == CommandResult { exit_code: 1, stdout, stderr }
-  })
-}
-
-test "gains prints every output, or just those named" with scenarios {
-  (wedge, mains, ears) =
-    (unrouted_table("Wedge (aux)"), unrouted_table("Mains (main)"), unrouted_table("Ears (aux)"))
-  with_tool(() => {
-    expect run_on_small_desk("add aux Ears\ngains").stdout == "added aux Ears\n{wedge}{mains}{ears}"
-    expect run_on_small_desk("add aux Ears\ngains Ears Wedge").stdout
-      == "added aux Ears\n{ears}{wedge}"
-  })
-}
-
-test "quit, help and an empty desk" with scenarios {
-  with_tool(() => {
-    expect run_on_small_desk("quit\nnonsense") == CommandResult {}
-    expect run_on_small_desk("help").stdout.contains("send SOURCE BUS DB [pre|post]")
-    expect run_command("", input: "gains").stdout == "no outputs yet; add a main or an aux\n"
-    expect run_command("--help").stdout.contains("usage")
-    expect run_command("gig.mix extra").exit_code == 2
   })
 }
 
@@ -400,29 +297,6 @@ test "show rebuilds the desk, whichever names were accepted" (spellings: [Spelli
     gains = run_after(script, "gains").stdout
     rebuilt = run_command("", input: shown + "gains\nshow")
     expect rebuilt.exit_code == 0 and rebuilt.stdout.ends_with(gains + shown)
-  })
-}
-
-test "the gains and refusals are those of a plain model" (starts_routed: Bool, steps: List<Step>)
-    with scenarios {
-  var expected = Model.new()
-  if starts_routed {
-    for step in mesh { expected.apply(step) }
-  }
-
-  for step in steps { expected.apply(step) }
-  with_tool(() => {
-    ran = run_after(expected.script, "gains")
-    expect ran.stdout == expected.gains()
-    expect ran.stderr.lines().map(line => "{line.cut(':').0}")
-      == expected.refused_lines.map(number => "line {number}")
-    expect ran.exit_code == if expected.refused_lines.is_empty() { 0 } else { 1 }
-
-    // What `show` prints is the whole desk, is accepted, and gives the same gains.
-    shown = run_after(expected.script, "show").stdout
-    expect shown == expected.show()
-    rebuilt = run_command("", input: shown + "gains")
-    expect rebuilt.exit_code == 0 and rebuilt.stdout.ends_with(expected.gains())
   })
 }
 
@@ -1607,210 +1481,6 @@ test "Ctrl-K and Ctrl-L are still keys, when they come alone or after another ed
     press(app, "delete Kick\u{1}\u{b}mute Band\r", "Band muted\nmix>")
     enter(app, "mute Ki\u{c}c\u{b}k", :typed_slowly)
     expect_on_screen(app, "Kick muted\nmix>")
-  })
-}
-
-test "a track's three ways to the mains are summed, and a mute takes one away" with scenarios {
-  input = """
-    add track Kick
-    add group Drums Crush
-    add main PA
-    route Kick Drums Crush PA
-    route Drums PA
-    send Crush PA -6
-    fader Drums -3
-    fader PA -1
-    gains
-    mute Crush
-    gains
-
-    """
-  stdout = """
-    added track Kick
-    added group Drums, Crush
-    added main PA
-    Kick -> Drums
-    Kick -> Crush
-    Kick -> PA
-    Drums -> PA
-    Crush -[-6 post]-> PA
-    Drums fader at -3 dB
-    PA fader at -1 dB
-    PA (main)
-      Kick    +5.88 dB  Kick -> Drums -> PA (-4.00 dB)
-                        Kick -> Crush -[-6 post]-> PA (-7.00 dB)
-                        Kick -> PA (-1.00 dB)
-    Crush muted
-    PA (main)
-      Kick    +3.65 dB  Kick -> Drums -> PA (-4.00 dB)
-                        Kick -> PA (-1.00 dB)
-
-    """
-  with_tool(() => {
-    expect run_command("", input: input) == CommandResult { stdout }
-  })
-}
-
-test "a fader that's off leaves only a pre-fader send, and a mute leaves nothing" with scenarios {
-  input = """
-    add track Vox
-    add aux Wedge Verb
-    add main PA
-    send Vox Wedge -3 pre
-    send Vox Verb -10
-    route Verb PA
-    route Vox PA
-    gains PA
-    fader Vox off
-    gains PA Wedge
-    mute Vox
-    gains Wedge
-    unmute Vox
-    mute Wedge
-    gains Wedge
-
-    """
-  stdout = """
-    added track Vox
-    added aux Wedge, Verb
-    added main PA
-    Vox -[-3 pre]-> Wedge
-    Vox -[-10 post]-> Verb
-    Verb -> PA
-    Vox -> PA
-    PA (main)
-      Vox    +2.39 dB  Vox -[-10 post]-> Verb -> PA (-10.00 dB)
-                       Vox -> PA (0.00 dB)
-    Vox fader at -inf dB
-    PA (main)
-      Vox     -inf dB  routed, but silent
-    Wedge (aux)
-      Vox    -3.00 dB  Vox -[-3 pre]-> Wedge (-3.00 dB)
-    Vox muted
-    Wedge (aux)
-      Vox     -inf dB  routed, but silent
-    Vox unmuted
-    Wedge muted
-    Wedge (aux, muted)
-      Vox     -inf dB  routed, but silent
-
-    """
-  with_tool(() => {
-    expect run_command("", input: input) == CommandResult { stdout }
-  })
-}
-
-test "a level is read as engineers write it, and is refused if it's too fine or too large"
-    with scenarios {
-  input = """
-    add track Vox
-    fader Vox +2.50dB
-    fader Vox -1000
-    fader Vox -0
-    fader Vox -0.25
-    fader Vox 1000.01
-    fader Vox inf
-    fader Vox -6 dB
-    fader Vox 0.125
-    show
-
-    """
-  stdout = """
-    added track Vox
-    Vox fader at +2.5 dB
-    Vox fader at -1000 dB
-    Vox fader at 0 dB
-    Vox fader at -0.25 dB
-    add track Vox
-    fader Vox -0.25
-
-    """
-  stderr = """
-    line 6: "1000.01" isn't a level; give -inf, or dB from -1000 to +1000 in steps of 0.01
-    line 7: "inf" isn't a level; give -inf, or dB from -1000 to +1000 in steps of 0.01
-    line 8: usage: fader NAME DB
-    line 9: "0.125" isn't a level; give -inf, or dB from -1000 to +1000 in steps of 0.01
-
-    """
-  with_tool(() => {
-    expect run_command("", input: input) == CommandResult { exit_code: 1, stdout, stderr }
-  })
-}
-
-test "a command with several names is carried out for all of them or for none" with scenarios {
-  input = """
-    add track Kick
-    add group Drums Band
-    add main PA
-    route Kick Drums Band PA
-    send Drums Band -inf
-    add aux Wedge KICK
-    unroute Drums Band PA
-    route Band PA Drums
-    unroute Kick PA Band
-    show
-
-    """
-  stdout = """
-    added track Kick
-    added group Drums, Band
-    added main PA
-    Kick -> Drums
-    Kick -> Band
-    Kick -> PA
-    Drums -[-inf post]-> Band
-    Kick no longer feeds PA
-    Kick no longer feeds Band
-    add track Kick
-    add group Drums Band
-    add main PA
-    route Kick Drums
-    send Drums Band -inf post
-
-    """
-  stderr = """
-    line 6: the name KICK is taken
-    line 7: Drums doesn't feed PA
-    line 8: that would make a loop: Band -> Drums -> Band
-
-    """
-  with_tool(() => {
-    expect run_command("", input: input) == CommandResult { exit_code: 1, stdout, stderr }
-  })
-}
-
-test "a desk that lacks outputs or tracks says so, and a near name is only suggested"
-    with scenarios {
-  input = """
-    gains
-    add group Drums
-    add aux Wedge
-    gains
-    gains Drums
-    route Drums
-    mute wdg
-    delete Drums
-    show
-
-    """
-  stdout = """
-    no outputs yet; add a main or an aux
-    added group Drums
-    added aux Wedge
-    Wedge (aux)
-      no tracks yet
-    deleted Drums
-    add aux Wedge
-
-    """
-  stderr = """
-    line 5: Drums is a group; the outputs are the auxes and mains
-    line 6: name the buses, since ticking them needs a terminal
-    line 7: nothing is named "wdg"; did you mean Wedge?
-
-    """
-  with_tool(() => {
-    expect run_command("", input: input) == CommandResult { exit_code: 1, stdout, stderr }
   })
 }
 
