@@ -26,65 +26,6 @@ test "blank lines and comments are passed over, and still count as lines" with s
   })
 }
 
-const asked = "Kick -> Drums\nDrums -> Mains\n"
-  + "Drums is fed by Kick and feeds Mains. Delete it and its routes? [yes/no]\n"
-
-test "a bus in use is deleted only after a yes" with scenarios {
-  with_tool(() => {
-    expect run_on_small_desk(routed + "delete Drums\nYes\nmute Drums") == CommandResult {
-      exit_code: 1,
-      stdout: asked + "deleted Drums\n",
-      stderr: "line 9: nothing is named \"Drums\"\n",
-    }
-
-    expect run_on_small_desk(routed + "delete Drums\nn\nmute Drums")
-      == CommandResult { stdout: asked + "kept Drums\nDrums muted\n" }
-  })
-}
-
-test "with no answer the bus is kept, and the next command isn't lost" with scenarios {
-  stderr = "line 7: not done, since the next line isn't yes or no\n"
-  with_tool(() => {
-    expect run_on_small_desk(routed + "delete Drums\nmute Drums")
-      == CommandResult { exit_code: 1, stdout: asked + "Drums muted\n", stderr }
-    expect run_on_small_desk(routed + "delete Drums")
-      == CommandResult { exit_code: 1, stdout: asked, stderr }
-  })
-}
-
-test "in a script, only a whole yes or no is an answer" with scenarios {
-  (answer, reply) = each(
-    ("y", "deleted Drums\n"),
-    (" YES ", "deleted Drums\n"),
-    ("no", "kept Drums\n"),
-    ("N", "kept Drums\n"),
-    ("", ""),
-    ("# yes", ""),
-    ("yes no", ""),
-    ("yesterday", ""),
-  )
-  with_tool(() => {
-    ran = run_on_small_desk(routed + "delete Drums\n{answer}\n")
-    expect ran.stdout == asked + reply
-    expect ran.exit_code == if reply == "" { 1 } else { 0 }
-  })
-}
-
-test "a yes in a paste doesn't answer a question that hasn't been asked" with scenarios {
-  with_tool(() => {
-    app = start_at_prompt()
-    press(app, pasted("{routed}delete Drums\nyes\n"), "its routes? [y/N]")
-    press(app, "\r", "kept Drums\nrefused: there's no command \"yes\"; try help\nmix>")
-  })
-}
-
-test "a track or an unused bus is deleted with no question" with scenarios {
-  with_tool(() => {
-    expect run_on_small_desk("route Kick Drums\ndelete Kick\ndelete Drums")
-      == CommandResult { stdout: "Kick -> Drums\ndeleted Kick\ndeleted Drums\n" }
-  })
-}
-
 test "show prints commands that rebuild the desk" with scenarios {
   commands = """
     add track Kick Snare
@@ -300,18 +241,6 @@ test "show rebuilds the desk, whichever names were accepted" (spellings: [Spelli
   })
 }
 
-test "each undo leaves what a plain model had before that change" (steps: List<Step>)
-    with scenarios {
-  var expected = Model.new()
-  for step in mesh + steps { expected.apply(step) }
-  with_tool(() => {
-    start = copy expected.script
-    var stdout = ""
-    while expected.undo() is some(replies) { stdout += replies + expected.look() }
-    expect run_after(start, expected.script[start.size..]).stdout == stdout
-  })
-}
-
 test "Tab completes names, and leaving prints the plan" with scenarios {
   with_tool(() => {
     app = start_at_prompt()
@@ -354,215 +283,6 @@ test "a signal that ends any question still prints the plan" with scenarios {
     app.signal(signal)
     expect app.wait_for_exit(1s) == signal.exit_code()
     expect screen(app).contains("paste these lines at the prompt.\n{setup}route Kick Drums")
-  })
-}
-
-test "at the prompt, only a yes deletes a bus in use" with scenarios {
-  (keys, reply) = each(("y\r", "deleted"), ("n\r", "kept"), ("\r", "kept"), ("\u{3}", "kept"))
-  with_tool(() => {
-    app = start_at_prompt()
-    press(app, "route Kick Drums\r", "Kick -> Drums\nmix>")
-    press(app, "delete Drums\r", "Drums is fed by Kick. Delete it and its routes? [y/N]")
-    press(app, keys, "{reply} Drums\nmix>")
-  })
-}
-
-const down = "\u{1b}[B"
-
-test "ticks add and remove routes, and a send that stays ticked keeps its level" with scenarios {
-  with_tool(() => {
-    app = start_at_prompt()
-    press(app, "route Kick Drums\r", "Kick -> Drums\nmix>")
-    press(app, "send Kick Wedge -6 pre\r", "]-> Wedge\nmix>")
-    press(app, "route Kick\r", "Mains (main)")
-    press(app, " {down} {down}{down} \r", "Kick no longer feeds Drums\nKick -> Band\n")
-    press(app, "show\r", setup + "route Kick Band Mains\nsend Kick Wedge -6 pre\nmix>")
-  })
-}
-
-test "a source feeds just the buses that end up ticked" (
-  is_group: Bool,
-  had: [Bool; 4],
-  ticked: [Bool; 4],
-) with scenarios {
-  // A bus isn't in its own list, which moves the later ones up.
-  source = if is_group { "Band" } else { "Kick" }
-  buses = ["Drums", "Band", "Wedge", "Mains"].filter(bus => bus != source)
-  var keys = "", added = "", kept = ""
-  with_tool(() => {
-    app = start_at_prompt()
-    for at, bus in buses {
-      if had[at] {
-        press(app, "send {source} {bus} -6 pre\r", "]-> {bus}\nmix>")
-      }
-
-      keys += if had[at] == ticked[at] { down } else { " {down}" }
-      if ticked[at] and had[at] { kept += "send {source} {bus} -6 pre\n" }
-      if ticked[at] and not had[at] { added += " {bus}" }
-    }
-
-    press(app, "route {source}\r", "Mains (main)")
-    app.type_text("{keys}\r")
-    press(
-      app,
-      "show\r",
-      "{setup}{if added == "" { "" } else { "route {source}{added}\n" }}{kept}mix>",
-    )
-  })
-}
-
-test "each bus that's unticked is reported" with scenarios {
-  with_tool(() => {
-    app = start_at_prompt()
-    press(app, "route Kick Drums Band Wedge\r", "Kick -> Wedge\nmix>")
-    press(app, "route Kick\r", "Mains (main)")
-    press(
-      app,
-      " {down}{down} \r",
-      "Kick no longer feeds Drums\nKick no longer feeds Wedge\nKick -> Band\nmix>",
-    )
-  })
-}
-
-test "there's no list if there's no other bus" with scenarios {
-  with_tool(() => {
-    app = start_at_prompt()
-    press(app, "delete Drums\rdelete Band\rdelete Wedge\r", "deleted Wedge\nmix>")
-    press(app, "route Mains\r", "refused: there's no bus to route to; add one first\nmix>")
-  })
-}
-
-test "no tick counts if one makes a loop, or if the list is left" with scenarios {
-  (key, reply) = each(
-    ("\r", "refused: that would make a loop: Band -> Drums -> Band"),
-    ("\u{1b}", "the routing is unchanged"),
-    ("\u{3}", "the routing is unchanged"),
-  )
-  with_tool(() => {
-    app = start_at_prompt()
-    press(app, "route Drums Band\r", "Drums -> Band\nmix>")
-    press(app, "route Band Mains\r", "Band -> Mains\nmix>")
-    press(app, "route Band\r", "Mains (main)")
-    press(app, " {down} {down} {key}", "{reply}\nmix>")
-    press(app, "show\r", setup + "route Drums Band\nroute Band Mains\nmix>")
-  })
-}
-
-test "a script has to name the buses" with scenarios {
-  with_tool(() => {
-    expect run_on_small_desk("route Kick").stderr
-      == "line 5: name the buses, since ticking them needs a terminal\n"
-  })
-}
-
-test "undo brings a deleted bus back in its place, with all of its settings" with scenarios {
-  input = """
-    add track Kick
-    add group Drums Band
-    add main PA
-    route Kick Drums Band
-    send Drums PA -2 pre
-    fader Drums -6
-    mute Drums
-    delete Drums
-    yes
-    add track Drums
-    undo
-    undo
-    show
-    """
-  stdout = """
-    added track Kick
-    added group Drums, Band
-    added main PA
-    Kick -> Drums
-    Kick -> Band
-    Drums -[-2 pre]-> PA
-    Drums fader at -6 dB
-    Drums muted
-    Drums is fed by Kick and feeds PA. Delete it and its routes? [yes/no]
-    deleted Drums
-    added track Drums
-    undid add track Drums
-    undid delete Drums
-    add track Kick
-    add group Drums Band
-    add main PA
-    route Kick Drums Band
-    fader Drums -6
-    mute Drums
-    send Drums PA -2 pre
-
-    """
-  with_tool(() => {
-    expect run_command("", input: input) == CommandResult { stdout }
-  })
-}
-
-test "undo passes over what changed nothing, and gives the words as they were typed"
-    with scenarios {
-  input = """
-    add track Vox
-    add aux Wedge Ears
-    send Vox Wedge -3 pre
-    ROUTE  vox   wedge ears # both
-    route Vox Ears
-    fader Vox 0
-    delete Ears
-    no
-    route Ears Vox
-    undo # oops
-    show
-    undo
-    undo
-    undo
-    undo
-    show
-    """
-  stdout = """
-    added track Vox
-    added aux Wedge, Ears
-    Vox -[-3 pre]-> Wedge
-    Vox -[-3 pre]-> Wedge
-    Vox -> Ears
-    Vox -> Ears
-    Vox fader at 0 dB
-    Ears is fed by Vox. Delete it and its routes? [yes/no]
-    kept Ears
-    undid ROUTE vox wedge ears
-    add track Vox
-    add aux Wedge Ears
-    send Vox Wedge -3 pre
-    undid send Vox Wedge -3 pre
-    undid add aux Wedge Ears
-    undid add track Vox
-    # the desk is empty
-
-    """
-  stderr = "line 9: Vox is a track, and only a bus can be fed\nline 15: nothing to undo\n"
-  with_tool(() => {
-    expect run_command("", input: input) == CommandResult { exit_code: 1, stdout, stderr }
-  })
-}
-
-test "undo takes no other words, and help lists it" with scenarios {
-  with_tool(() => {
-    expect run_on_small_desk("undo 2")
-      == CommandResult { exit_code: 1, stderr: "line 5: usage: undo\n" }
-    expect run_on_small_desk("help").stdout.contains("\nundo ")
-  })
-}
-
-test "a round of ticks is undone whole, unless it changed nothing" with scenarios {
-  with_tool(() => {
-    app = start_at_prompt()
-    press(app, "send Kick Drums -6 pre\r", "]-> Drums\nmix>")
-    press(app, "route kick\r", "Mains (main)")
-    press(app, " {down} {down} \r", "Kick -> Wedge\nmix>")
-    press(app, "route Band\r", "Mains (main)")
-    app.type_text("\r")
-    press(app, "undo\r", "undid route kick\nmix>")
-    press(app, "show\r", setup + "send Kick Drums -6 pre\nmix>")
   })
 }
 

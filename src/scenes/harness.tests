@@ -43,6 +43,8 @@ pub fn press(app: HostProcess, keys: [u8], expected: Str) {
   expect_on_screen(app, expected)
 }
 
+pub const down = "\u{1b}[B"
+
 // Returns the keys of a bracketed paste, and then Enter.
 pub fn pasted(bytes: [u8]) -> List<u8> { concat(["\u{1b}[200~", bytes, "\u{1b}[201~\r"]) }
 
