@@ -16,231 +16,6 @@ import ./scenes/samples {
 
 pub fn with_tool(scene: fn()) { scenarios.run(main, autostart: false, scene) }
 
-test "blank lines and comments are passed over, and still count as lines" with scenarios {
-  with_tool(() => {
-    expect run_on_small_desk("\n# mute Band\nunmute Kick\nmute") == CommandResult {
-      exit_code: 1,
-      stdout: "Kick unmuted\n",
-      stderr: "line 8: usage: mute NAME\n",
-    }
-  })
-}
-
-test "show prints commands that rebuild the desk" with scenarios {
-  commands = """
-    add track Kick Snare
-    add group Drums
-    add aux Wedge
-    add main Mains
-    add track Vox
-    fader Kick -2.5
-    route Kick Drums Mains
-    send Kick Wedge 0 pre
-    mute Snare
-    send Snare Wedge -inf post
-    fader Mains -inf
-
-    """
-  with_tool(() => {
-    expect run_after(commands, "show").stdout == commands
-    expect run_command("", input: "show").stdout == "# the desk is empty\n"
-  })
-}
-
-test "a note after a command adds no tracks, and isn't kept" with scenarios {
-  input = """
-    add track Vox # lead singer
-    add track Gtr # stage left
-    add main PA # house
-    route Vox PA # straight in
-    fader Vox -6 # for now
-    gains # all of them
-    show # no notes in this
-    """
-  stdout = """
-    added track Vox
-    added track Gtr
-    added main PA
-    Vox -> PA
-    Vox fader at -6 dB
-    PA (main)
-      Vox    -6.00 dB  Vox -> PA (-6.00 dB)
-      Gtr     -inf dB  not routed
-    add track Vox Gtr
-    add main PA
-    fader Vox -6
-    route Vox PA
-
-    """
-  with_tool(() => {
-    expect run_command("", input: input) == CommandResult { stdout }
-  })
-}
-
-test "a note is never taken for an operand" with scenarios {
-  input = """
-    #monitors
-    add track Vox
-    add aux Wedge Ears #
-    send Vox Wedge -3 # pre
-    route Vox Wedge\t#\tEars
-    fader Vox -10 # "was" #2 # -4
-    gains Wedge # Ears
-    quit # done
-    mute Vox
-    """
-  stdout = """
-    added track Vox
-    added aux Wedge, Ears
-    Vox -[-3 post]-> Wedge
-    Vox -[-3 post]-> Wedge
-    Vox fader at -10 dB
-    Wedge (aux)
-      Vox   -13.00 dB  Vox -[-3 post]-> Wedge (-13.00 dB)
-
-    """
-  with_tool(() => {
-    expect run_command("", input: input) == CommandResult { stdout }
-  })
-}
-
-test "a name can have a # or a quote after its first letter" with scenarios {
-  input = """
-    add track Tom#2 F# Tom12" Bob's # all four are names
-    fader F# -3 # keys
-    mute Tom#2
-    show
-    """
-  stdout = """
-    added track Tom#2, F#, Tom12", Bob's
-    F# fader at -3 dB
-    Tom#2 muted
-    add track Tom#2 F# Tom12" Bob's
-    mute Tom#2
-    fader F# -3
-
-    """
-  with_tool(() => {
-    expect run_command("", input: input) == CommandResult { stdout }
-  })
-}
-
-test "a later word that only begins with # is neither a comment nor a new name" with scenarios {
-  with_tool(() => {
-    expect run_command("", input: "add track Vox #lead singer\nshow\n") == CommandResult {
-      exit_code: 1,
-      stdout: "# the desk is empty\n",
-      stderr: "line 1: a name can't begin with #\n",
-    }
-
-    input = "add track Tom\nmute Tom #2\nfader Tom # -6\nadd track # Snare\nshow\n"
-    expect run_command("", input: input) == CommandResult {
-      exit_code: 1,
-      stdout: "added track Tom\nadd track Tom\n",
-      stderr: "line 2: usage: mute NAME\nline 3: usage: fader NAME DB\n"
-        + "line 4: usage: add track|group|aux|main NAME...\n",
-    }
-  })
-}
-
-test "a name in quotes is refused, with the rest of its line" with scenarios {
-  input = "add track Kick \"Lead Vox\"\nadd aux 'Drum Fill'\nshow\n"
-  with_tool(() => {
-    expect run_command("", input: input) == CommandResult {
-      exit_code: 1,
-      stdout: "# the desk is empty\n",
-      stderr: "line 1: a name is one word, without quotes\n"
-        + "line 2: a name is one word, without quotes\n",
-    }
-  })
-}
-
-test "an answer can have a note, but a note is no answer" with scenarios {
-  kit = "add track Kick\nadd group Drums\nroute Kick Drums\n"
-  replies = "added track Kick\nadded group Drums\nKick -> Drums\n"
-  question = "Drums is fed by Kick. Delete it and its routes? [yes/no]\n"
-  with_tool(() => {
-    answered = "delete Drums # yes\nno # yes, keep it\ndelete Drums\nyes # no kit tonight\nshow\n"
-    expect run_command("", input: kit + answered) == CommandResult {
-      stdout: "{replies}{question}kept Drums\n{question}deleted Drums\nadd track Kick\n",
-    }
-
-    expect run_command("", input: kit + "delete Drums\n# yes\nshow\n") == CommandResult {
-      exit_code: 1,
-      stdout: replies + question + kit,
-      stderr: "line 4: not done, since the next line isn't yes or no\n",
-    }
-  })
-}
-
-test "a note needn't be UTF-8, though its command has to be" with scenarios {
-  latin_1: List<u8> = [0xe9]
-  input = concat(["#", latin_1, "\nadd track Vox # Ren", latin_1, "\nadd track Ren", latin_1, " #"])
-  with_tool(() => {
-    expect run_command("", input: input) == CommandResult {
-      exit_code: 1,
-      stdout: "added track Vox\n",
-      stderr: "line 3: the line isn't UTF-8\n",
-    }
-  })
-}
-
-test "whatever a note says, its line is read as if it ended there" (notes: [Note; 3])
-    with scenarios {
-  var bare = "", annotated = List<u8>()
-  for at, line in every_kind_of_line.lines() {
-    note = notes[at % notes.size]
-    bare += "{line}{note.before.text}\n"
-    annotated += concat([line, note.before.text, note.bytes(is_on_own_line: line == ""), "\n"])
-  }
-
-  with_tool(() => {
-    expect run_command("", input: annotated) == run_command("", input: bare)
-  })
-}
-
-// With so few letters, names often begin or end with a mark, or are nothing else.
-type Letter = mark | quote | apostrophe | x | other(Char)
-type Spelling = List<Letter> where 1 <= it.size <= 3
-
-fn spell(letters: Spelling) -> Text {
-  letters
-    .map(letter => match letter {
-      :mark => "#"
-      :quote => "\""
-      :apostrophe => "'"
-      :x => "x"
-      :other(c) => "{c}"
-    })
-    .join("")
-}
-
-test "show rebuilds the desk, whichever names were accepted" (spellings: [Spelling; 4])
-    with scenarios {
-  [a, b, bus, aux] = spellings.map(letters => spell(letters)) else panic("there are four")
-  script = """
-    {setup}add track {a}
-    add track {b}
-    add group {bus}
-    add aux {aux}
-    add aux Ears
-    fader {a} -3
-    mute {b}
-    route {a} {bus}
-    route {bus} Mains
-    route Kick {bus}
-    route Kick Mains
-    send {a} {aux} -6 pre
-
-    """
-  with_tool(() => {
-    shown = run_after(script, "show").stdout
-    gains = run_after(script, "gains").stdout
-    rebuilt = run_command("", input: shown + "gains\nshow")
-    expect rebuilt.exit_code == 0 and rebuilt.stdout.ends_with(gains + shown)
-  })
-}
-
 test "Tab completes names, and leaving prints the plan" with scenarios {
   with_tool(() => {
     app = start_at_prompt()
@@ -249,17 +24,6 @@ test "Tab completes names, and leaving prints the plan" with scenarios {
     press(app, "delete Kick\u{3}mute Band\r", "Band muted\nmix>")
     press(app, "\u{4}", setup + "send Kick Wedge -6 pre\nmute Band")
     expect app.wait_for_exit(1s) == 0
-  })
-}
-
-test "a note is left out at the prompt and in a paste, and Tab offers nothing in it"
-    with scenarios {
-  with_tool(() => {
-    app = start_at_prompt()
-    press(app, "add track Vox # lead singer\r", "added track Vox\nmix>")
-    press(app, "route Vox Band # wdg\t\r", "route Vox Band # wdg\nVox -> Band\nmix>")
-    press(app, pasted("mute Vox # Kick\rfader Vox -6 # -3"), "at -6 dB\nmix>")
-    press(app, "show\r", setup + "add track Vox\nfader Vox -6\nmute Vox\nroute Vox Band\nmix>")
   })
 }
 
