@@ -2,7 +2,7 @@
 import server/scenarios { CommandResult, run_command }
 import ../main { with_tool }
 import ./harness { pasted, press, run_on_small_desk, setup, start_at_prompt }
-import ./samples { Note, every_kind_of_line, routed }
+import ./samples { Note, every_kind_of_line }
 
 test "blank lines and comments are passed over, and still count as lines" with scenarios {
   with_tool(() => {

@@ -3,7 +3,7 @@ import server/scenarios { CommandResult, read_file, run_command, set_disk_fault,
 import ../main { with_tool }
 import ../model { Model, Name, Step }
 import ./harness { press, run_after, run_on_small_desk, setup, start_at_prompt }
-import ./samples { mesh, routed }
+import ./samples { mesh }
 
 test "a copy gives a bus another's mix, and the two aren't linked afterwards" with scenarios {
   input = """

@@ -3,7 +3,7 @@ import server/scenarios { CommandResult, run_command }
 import ../main { with_tool }
 import ../model { Model, Step }
 import ./harness { run_after, run_on_small_desk }
-import ./samples { mesh, routed, unrouted_table }
+import ./samples { mesh, unrouted_table }
 
 test "a desk is routed, and its gains are printed" with scenarios {
   commands = """

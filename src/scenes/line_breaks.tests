@@ -4,7 +4,7 @@ import server/scenarios {
 }
 import ../main { with_tool }
 import ./harness { enter, expect_on_screen, press, reasons, start_at_prompt, start_piped }
-import ./samples { Space, every_kind_of_line, hall, routed }
+import ./samples { Space, every_kind_of_line, hall }
 
 test "CR alone ends a line of a script, and its comment" with scenarios {
   input = "# Town Hall\radd track Kick Vox\radd main PA # front of house\rroute Vox PA\r"

@@ -6,7 +6,7 @@ import server/scenarios {
 import ../main { with_tool }
 import ../model { Model, Step }
 import ./harness { expect_on_screen, press, setup, start_at_prompt }
-import ./samples { Note, hall, hall_shown, mesh, routed, unrouted_table }
+import ./samples { Note, hall, hall_shown, mesh, unrouted_table }
 
 test "the first change creates the file, and the next run carries on from it" with scenarios {
   input = """
