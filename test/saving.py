@@ -7,7 +7,8 @@ import time
 from pathlib import Path
 from subprocess import PIPE, Popen, run
 
-PROGRAM = os.environ["PROGRAM"]
+from harness import PROGRAM, check, run_checks
+
 NOTE = "# Town Hall\n"
 
 
@@ -24,6 +25,7 @@ def tracks_in(plan):
     return len(names)
 
 
+@check(plan=[Path("killed.mix")])
 def a_kill_leaves_at_most_one_change_with_no_reply(plan):
     # The script is read in large pieces, so the replies would otherwise wait in a buffer.
     Path("script").write_text(adding(2000))
@@ -38,6 +40,7 @@ def a_kill_leaves_at_most_one_change_with_no_reply(plan):
         assert tracks_in(plan) - replies in (0, 1), f"{tracks_in(plan)} tracks, {replies} replies"
 
 
+@check(plan=[Path("unheard.mix")])
 def changes_stop_when_their_replies_are_lost(plan):
     plan.write_text(NOTE)
     with open("/dev/full", "w") as full:
@@ -47,6 +50,7 @@ def changes_stop_when_their_replies_are_lost(plan):
     assert tracks_in(plan) == 1
 
 
+@check(plan=[Path("shared.mix")])
 def runs_at_once_lose_no_acknowledged_change(plan):
     added = []
 
@@ -70,6 +74,7 @@ def runs_at_once_lose_no_acknowledged_change(plan):
         assert printed == expected, printed
 
 
+@check(plan=[Path("ordinary.mix")])
 def a_plan_is_an_ordinary_file(plan):
     os.umask(0o022)
     run([PROGRAM, plan], input=adding(1), text=True, stdout=PIPE, check=True)
@@ -82,10 +87,4 @@ def a_plan_is_an_ordinary_file(plan):
     assert plan.read_text() == "add track T0\nmute T0\n" and plan.stat().st_mode & 0o777 == 0o640
 
 
-for check in [
-    a_kill_leaves_at_most_one_change_with_no_reply,
-    changes_stop_when_their_replies_are_lost,
-    runs_at_once_lose_no_acknowledged_change,
-    a_plan_is_an_ordinary_file,
-]:
-    check(Path(f"{check.__name__}.mix"))
+run_checks()

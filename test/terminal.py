@@ -1,6 +1,7 @@
 #!/usr/bin/env python3
 # Types at $PROGRAM on a real pseudo-terminal. One that isn't being read holds the program in the
 # middle of its output, so Ctrl-C can be pressed there every time.
+import functools
 import os
 import pty
 import random
@@ -10,19 +11,17 @@ import time
 from contextlib import suppress
 from pathlib import Path
 
+from harness import Deadline, check, run_checks, tangled_desk
+
 CTRL_C, CTRL_D, CTRL_Q, CTRL_S = "\x03", "\x04", "\x11", "\x13"
 FAREWELL = "# To carry on another time, paste these lines at the prompt.\n"
 STOPPED = "# stopped by Ctrl-C, so that's incomplete\n"
 LOST = "mixbus: can't write to standard output: "
 TEE = "| sh -c 'echo $$ > tee.pid; exec tee log'"
+TERMS = ["xterm", "dumb"]
 
-# Each subgroup feeds all the later ones. That makes 2^40 paths, so the table of gains never ends.
 # The long names make the plan several times as much as a terminal holds.
-TRACKS = [f"T{n}" for n in range(60)]
-GROUPS = [f"G{n:079}" for n in range(40)]
-PLAN = [f"add track {' '.join(TRACKS)}", f"add group {' '.join(GROUPS)}", "add main PA"]
-PLAN += [" ".join(["route", track, *GROUPS, "PA"]) for track in TRACKS]
-PLAN += [" ".join(["route", *GROUPS[at:], "PA"]) for at in range(len(GROUPS))]
+PLAN = tangled_desk([f"T{n}" for n in range(60)], [f"G{n:079}" for n in range(40)])
 
 
 class Session:
@@ -49,12 +48,12 @@ class Session:
 
     def type(self, keys):
         """Reads only if it has to, for the terminal to take more."""
-        left, deadline = keys.encode(), time.monotonic() + 60
+        left, deadline = keys.encode(), Deadline()
         while left:
             try:
                 left = left[os.write(self.terminal, left) :]
             except BlockingIOError:
-                assert time.monotonic() < deadline, "the keys weren't read"
+                deadline.seconds_left("the keys weren't read")
                 if select.select([self.terminal], [self.terminal], [], 1)[0]:
                     assert self.read_more(deadline), f"it ended: {self.unread[-300:]}"
 
@@ -67,7 +66,7 @@ class Session:
             self.type(CTRL_C)
             time.sleep(pause)
             if select.select([self.terminal], [], [], 0)[0]:
-                assert self.read_more(time.monotonic() + 60), f"it ended: {self.unread[-300:]}"
+                assert self.read_more(Deadline()), f"it ended: {self.unread[-300:]}"
 
     def expect_to_go_on(self):
         """Checks that the last change can still be undone, and that the desk is whole."""
@@ -82,18 +81,12 @@ class Session:
 
     def read_more(self, deadline):
         """Returns False once the program has closed the terminal."""
-        left = deadline - time.monotonic()
-        assert left > 0 and select.select([self.terminal], [], [], left)[0], self.unread[-300:]
-        try:
-            piece = os.read(self.terminal, 65536)
-        except OSError:
-            return False
-
+        piece = deadline.read(self.terminal, self.unread[-300:])
         self.unread += piece.replace(b"\r", b"")
         return piece != b""
 
     def wait_for(self, text):
-        deadline = time.monotonic() + 60
+        deadline = Deadline()
         while text.encode() not in self.unread:
             self.unread = self.unread[-len(text.encode()) - 300 :]
             assert self.read_more(deadline), f"it ended before {text!r}: {self.unread[-300:]}"
@@ -101,7 +94,7 @@ class Session:
         self.unread = self.unread.partition(text.encode())[2]
 
     def expect_plan_and_exit(self, code=0, plan=PLAN):
-        deadline = time.monotonic() + 60
+        deadline = Deadline()
         while self.read_more(deadline):
             pass
 
@@ -111,10 +104,26 @@ class Session:
         os.close(self.terminal)
 
 
+def leaves_with_the_plan(leave):
+    """Makes a check that a session ends with the whole plan, however `leave` ends it."""
+
+    @functools.wraps(leave)
+    def run(term):
+        session = Session(term)
+        leave(session)
+        session.expect_plan_and_exit()
+
+    return run
+
+
+@check(term=TERMS)
+@leaves_with_the_plan
 def ctrl_d(session):
     session.type(CTRL_D)
 
 
+@check(term=TERMS)
+@leaves_with_the_plan
 def ctrl_c_in_a_line(session):
     session.type("z")
     session.wait_for("z")
@@ -131,22 +140,30 @@ def stop_printing(session, command, first_words):
     session.wait_for(STOPPED)
 
 
+@check(term=TERMS)
+@leaves_with_the_plan
 def ctrl_c_in_the_gains(session):
     stop_printing(session, "gains", "PA (main)")
     session.wait_for_prompt()
     session.type(CTRL_D)
 
 
+@check(term=TERMS)
+@leaves_with_the_plan
 def ctrl_c_in_show(session):
     stop_printing(session, "show", "add track")
     session.wait_for_prompt()
     session.paste("quit")
 
 
+@check(term=TERMS)
+@leaves_with_the_plan
 def ctrl_c_in_the_last_plan(session):
     stop_printing(session, "quit", FAREWELL)
 
 
+@check(term=TERMS)
+@leaves_with_the_plan
 def ctrl_c_in_the_replies_to_a_paste(session):
     session.paste("\r".join(["help"] * 400))
     session.wait_for("list the commands")
@@ -163,6 +180,7 @@ def ctrl_c_in_the_replies_to_a_paste(session):
     session.paste("quit")
 
 
+@check(term=TERMS)
 def ctrl_c_held_at_the_prompt(term):
     session = Session(term)
     session.hold_ctrl_c(presses=300, pause=0)
@@ -181,6 +199,7 @@ PLACES = [
 ]
 
 
+@check(seed=range(5))
 def ctrl_c_held_anywhere(seed):
     draw, session = random.Random(seed), Session("xterm")
     for turn, (keys, shown) in enumerate(draw.sample(PLACES, len(PLACES))):
@@ -195,6 +214,7 @@ def ctrl_c_held_anywhere(seed):
     session.expect_to_go_on()
 
 
+@check(more_lines=[0, 600])
 def the_rest_of_a_paste_runs(more_lines):
     session = Session("xterm")
     session.type("gains\radd aux Wedge\rsend T0 Wedge -3 pre\r")
@@ -210,6 +230,7 @@ def the_rest_of_a_paste_runs(more_lines):
     session.expect_to_go_on()
 
 
+@check(seed=range(5), pipe=["", "| cat"])
 def no_line_is_lost_to_ctrl_c(seed, pipe):
     """Lines come with a command, during its output, and right before and after the Ctrl-C."""
     draw, session, names = random.Random(seed), Session("xterm", pipe), []
@@ -233,6 +254,8 @@ def no_line_is_lost_to_ctrl_c(seed, pipe):
     session.expect_plan_and_exit(plan=[*PLAN[:3], f"add aux {' '.join(names)}", *PLAN[3:]])
 
 
+@check(term=["xterm"])
+@leaves_with_the_plan
 def ctrl_c_keeps_the_unfinished_line_of_a_paste(session):
     session.type("gains\runmute P")
     session.wait_for("PA (main)")
@@ -242,6 +265,8 @@ def ctrl_c_keeps_the_unfinished_line_of_a_paste(session):
     session.wait_for("PA unmuted")
 
 
+@check(term=["xterm"])
+@leaves_with_the_plan
 def ctrl_c_discards_a_line_that_was_being_typed(session):
     session.type("gains\r")
     session.wait_for("PA (main)")
@@ -250,6 +275,8 @@ def ctrl_c_discards_a_line_that_was_being_typed(session):
     session.type("\rquit\r")
 
 
+@check(term=["xterm"])
+@leaves_with_the_plan
 def ctrl_d_in_a_table_does_not_leave(session):
     session.type("gains\r")
     session.wait_for("PA (main)")
@@ -259,6 +286,8 @@ def ctrl_d_in_a_table_does_not_leave(session):
     session.wait_for("PA unmuted")
 
 
+@check(term=["xterm"])
+@leaves_with_the_plan
 def ctrl_c_in_replies_leaves_the_pastes_show_whole(session):
     session.paste("\r".join(["help"] * 400 + ["show", "unmute PA"]))
     session.wait_for("list the commands")
@@ -266,11 +295,13 @@ def ctrl_c_in_replies_leaves_the_pastes_show_whole(session):
     session.wait_for("\n".join([*PLAN, "PA unmuted"]))
 
 
+@check(term=["xterm"])
+@leaves_with_the_plan
 def ctrl_s_and_ctrl_q_pause_a_table(session):
     session.type("gains\r")
     session.wait_for("PA (main)")
     session.type(CTRL_S)
-    deadline = time.monotonic() + 60
+    deadline = Deadline()
     while select.select([session.terminal], [], [], 0.5)[0]:
         assert session.read_more(deadline)
 
@@ -279,25 +310,27 @@ def ctrl_s_and_ctrl_q_pause_a_table(session):
     session.wait_for(" dB)\n")
 
     # Its lines start at the left, though the terminal is raw.
-    piece = b""
+    piece, deadline = b"", Deadline()
     while piece.count(b"\n") < 3:
-        assert select.select([session.terminal], [], [], 60)[0]
-        piece += os.read(session.terminal, 65536)
+        piece += deadline.read(session.terminal, "the table didn't go on")
     assert b"\n" not in piece[1:].lstrip(b"\n").replace(b"\r\n", b""), piece[:300]
 
     session.type(f"{CTRL_S}{CTRL_C}quit\r")
     session.wait_for(STOPPED)
 
 
+@check(term=TERMS, errors=["", "2>&1", "2>/dev/null"])
 def ctrl_c_under_tee(term, errors):
+    """The plan reaches the terminal wherever standard error goes."""
     session = Session(term, f"{errors} {TEE}")
     session.paste("gains")
     session.wait_for("PA (main)")
     session.type(CTRL_C)
 
     # Ctrl-C may end tee, and the plan has to outlive it.
+    deadline = Deadline()
     with suppress(ProcessLookupError):
-        while True:
+        while deadline.seconds_left("tee didn't end"):
             os.kill(int(Path("tee.pid").read_text()), signal.SIGINT)
             time.sleep(0.01)
 
@@ -306,6 +339,7 @@ def ctrl_c_under_tee(term, errors):
     session.expect_plan_and_exit(code=2)
 
 
+@check(term=TERMS)
 def an_endless_table_stops_when_its_reader_does(term):
     session = Session(term, "| sed -u '/(main)/q'")
     session.paste("gains")
@@ -313,6 +347,7 @@ def an_endless_table_stops_when_its_reader_does(term):
     session.expect_plan_and_exit(code=2)
 
 
+@check(term=TERMS)
 def a_full_disk_takes_no_commands(term):
     session = Session(term, "> /dev/full", plan=[])
     session.paste("add track A\radd track B")
@@ -322,59 +357,4 @@ def a_full_disk_takes_no_commands(term):
     session.expect_plan_and_exit(code=2, plan=[] if session.has_prompt else ["add track A"])
 
 
-# Wherever Ctrl-C is pressed, and however the session is left, it ends with the whole plan.
-def leaves_with_the_plan(term, leave):
-    session = Session(term)
-    leave(session)
-    session.expect_plan_and_exit()
-
-
-failures = []
-
-
-def check(test, *arguments):
-    try:
-        test(*arguments)
-    except (AssertionError, OSError) as error:
-        names = [getattr(part, "__name__", str(part)) for part in [test, *arguments]]
-        failures.append(f"{', '.join(names)}: {error}")
-
-
-for term in ["xterm", "dumb"]:
-    for leave in [
-        ctrl_d,
-        ctrl_c_in_a_line,
-        ctrl_c_in_the_gains,
-        ctrl_c_in_show,
-        ctrl_c_in_the_last_plan,
-        ctrl_c_in_the_replies_to_a_paste,
-    ]:
-        check(leaves_with_the_plan, term, leave)
-
-    check(ctrl_c_held_at_the_prompt, term)
-
-    # The plan reaches the terminal wherever standard error goes.
-    for errors in ["", "2>&1", "2>/dev/null"]:
-        check(ctrl_c_under_tee, term, errors)
-
-    check(an_endless_table_stops_when_its_reader_does, term)
-    check(a_full_disk_takes_no_commands, term)
-
-for leave in [
-    ctrl_c_keeps_the_unfinished_line_of_a_paste,
-    ctrl_c_discards_a_line_that_was_being_typed,
-    ctrl_d_in_a_table_does_not_leave,
-    ctrl_c_in_replies_leaves_the_pastes_show_whole,
-    ctrl_s_and_ctrl_q_pause_a_table,
-]:
-    check(leaves_with_the_plan, "xterm", leave)
-
-for more_lines in [0, 600]:
-    check(the_rest_of_a_paste_runs, more_lines)
-
-for seed in range(5):
-    check(ctrl_c_held_anywhere, seed)
-    for pipe in ["", "| cat"]:
-        check(no_line_is_lost_to_ctrl_c, seed, pipe)
-
-assert not failures, "\n".join(failures)
+run_checks()
