@@ -2,19 +2,9 @@
 # Runs desks that are far wider, deeper and more tangled than a real one through $PROGRAM.
 set -eu
 
-# 1,000 tracks, each routed to 64 subgroups and sent to 128 monitor mixes.
-awk 'BEGIN {
-  print "add main M"
-  for (g = 0; g < 64; g++) { print "add group G" g; print "route G" g " M"; groups = groups " G" g }
-  for (a = 0; a < 128; a++) print "add aux A" a
-  for (t = 0; t < 1000; t++) {
-    print "add track T" t
-    print "route T" t groups
-    for (a = 0; a < 128; a++) print "send T" t " A" a " -6 pre"
-  }
-  print "gains"
-  print "show"
-}' | "$PROGRAM" > out
+# A wide desk.
+awk -v tracks=1000 -v groups=64 -v auxes=128 -f "$(dirname "$0")/wide_desk.awk" > script
+{ cat script; echo gains; echo show; } | "$PROGRAM" > out
 [ "$(grep -c ' +36.12 dB ' out)" = 1000 ]
 [ "$(grep -c ' -6.00 dB  T' out)" = 128000 ]
 [ "$(grep -c '^send ' out)" = 128000 ]

@@ -2,17 +2,7 @@
 # Opens, saves and undoes plans that are far larger than a real one, with $PROGRAM.
 set -eu
 
-# 300 tracks, each routed to 16 subgroups and sent to 64 monitor mixes.
-awk 'BEGIN {
-  print "add main M"
-  for (g = 0; g < 16; g++) { print "add group G" g; print "route G" g " M"; groups = groups " G" g }
-  for (a = 0; a < 64; a++) print "add aux A" a
-  for (t = 0; t < 300; t++) {
-    print "add track T" t
-    print "route T" t groups
-    for (a = 0; a < 64; a++) print "send T" t " A" a " -6 pre"
-  }
-}' > script
+awk -v tracks=300 -v groups=16 -v auxes=64 -f "$(dirname "$0")/wide_desk.awk" > script
 changes=$(wc -l < script)
 
 cp script wide.mix
