@@ -14,7 +14,7 @@ pub data Line { text: [u8], ending: Ending }
 
 const ending_bytes = ascii_set("\r\n")
 
-fn first_line(bytes: [u8]) -> Line {
+inline fn first_line(bytes: [u8]) -> Line {
   end = bytes.find_in(ending_bytes) else return Line { text: bytes, ending: :end_of_bytes }
   Line {
     text: bytes[..end],
@@ -36,27 +36,28 @@ pub fn has_ending(bytes: [u8]) -> Bool { first_line(bytes).ending is not :end_of
 
 // These don't end a line, but may be drawn as if they did, so that two commands would pass for one.
 pub fn is_other_break(c: Char) -> Bool {
-  is_break_and_key(c) or c == keyless_break or c is '\u{85}' | '\u{2029}'
+  c is '\u{b}' | '\u{c}' | '\u{85}' | '\u{2028}' | '\u{2029}'
 }
 
 // A vertical tab and a form feed are also Ctrl-K and Ctrl-L, so the prompt has to tell which is
 // meant.
-pub fn is_break_and_key(c: Char) -> Bool { c is '\u{b}' | '\u{c}' }
+pub fn is_break_and_key(c: Char) -> Bool { c < ' ' and is_other_break(c) }
 
 // The line separator means the same in a line as those two, and is no key.
 pub const keyless_break: Char = '\u{2028}'
 
 // Splits the whole of a plan or a paste.
-pub fn split(bytes: [u8]) -> List<Line> {
-  text = without_byte_order_mark(bytes)
-  var found = List<Line>(), at = 0
-  while at < text.size {
-    line = first_line(text[at..])
-    at += line.text.size + line.ending.size
-    found.push(line)
-  }
+pub fn split(bytes: [u8]) -> Lines { Lines { rest: without_byte_order_mark(bytes) } }
 
-  found
+pub type Lines { rest: [u8] }
+
+pub Lines is Iterator {
+  fn next(edit self) -> Line? {
+    if @rest.is_empty() { return none }
+    line = first_line(@rest)
+    @rest = @rest[line.text.size + line.ending.size..]
+    line
+  }
 }
 
 // Splits standard input as it arrives. A line that ends in CR is returned without waiting to see if
@@ -71,15 +72,16 @@ pub fn LineReader.read_line(edit self) -> List<u8>? {
   @is_after_cr = false
   if @reader.fill(1) == 0 { return none }
 
-  var text = List<u8>(), ending = Ending.end_of_bytes
-  while ending is :end_of_bytes and @reader.fill(1) > 0 {
+  var text = List<u8>()
+  loop {
     piece = first_line(@reader.buffered())
     text.extend(piece.text)
     ending = piece.ending
     @reader.skip(piece.text.size + ending.size)
+    @is_after_cr = ending is :cr
+    if ending is not :end_of_bytes or @reader.fill(1) == 0 { break }
   }
 
-  @is_after_cr = ending is :cr
   if replace(edit @is_first, false) { return without_byte_order_mark(text) }
   text
 }

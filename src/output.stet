@@ -44,7 +44,10 @@ pub Printer is Replies {
 }
 
 // Call this before reading anything more, so that nothing is taken once a reply has been lost.
-pub fn send_replies() { send(:output, Replies.collect()) }
+pub fn send_replies() {
+  queued = Replies.collect()
+  if not queued.is_empty() { send(:output, queued) }
+}
 
 pub fn send(stream: Stream, text: Str) {
   if text.is_empty() { return }

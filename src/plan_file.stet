@@ -131,8 +131,9 @@ fn read_plan(contents: [u8]) -> (Desk, List<u8>) {
     }
 
     if comment.find(line.text) is not none {
-      ending = if line.ending is :cr_lf { "\r\n" } else { "\n" }
-      notes += concat([if has_command { "# " } else { "" }, line.text, ending])
+      if has_command { notes.extend("# ") }
+      notes.extend(line.text)
+      notes.extend(if line.ending is :cr_lf { "\r\n" } else { "\n" })
     }
   }
 
