@@ -159,7 +159,8 @@ def ctrl_c_in_show(session):
 @check(term=TERMS)
 @leaves_with_the_plan
 def ctrl_c_in_the_last_plan(session):
-    stop_printing(session, "quit", FAREWELL)
+    # A Ctrl-C between the heading and the plan is ignored, since there's nothing to stop yet.
+    stop_printing(session, "quit", f"{FAREWELL}add track")
 
 
 @check(term=TERMS)
